@@ -1,0 +1,78 @@
+// Exact numbers, as the desk types them and as the chart prints them.
+import big { Integer }
+
+// A number that's 0 or more. It isn't kept in lowest terms, so `==` doesn't compare values.
+pub data Fraction { numerator: Integer, denominator: Integer }
+  where numerator.sign() >= 0, denominator.sign() > 0
+
+// Reads "3", "1.5", ".5" or "2/3".
+pub fn Fraction.read(text: Str) -> Fraction? {
+  if text.cut('/') is (top, some(bottom)) {
+    denominator = try read_digits(bottom.trim())
+    if denominator.is_zero() { return none }
+    return Fraction { numerator: try read_digits(top.trim()), denominator }
+  }
+
+  (whole, after_point) = text.cut('.')
+  decimals = after_point else ""
+  Fraction { numerator: try read_digits(whole + decimals), denominator: ten_to(decimals.size) }
+}
+
+fn read_digits(text: Str) -> Integer? {
+  (try big.Nat.parse_decimal(text, max_digits: text.size)).to_integer()
+}
+
+fn ten_to(places: Size) -> Integer {
+  claim result.value() > 0
+
+  Integer.from_int(10).pow(places)
+}
+
+pub fn Fraction.times(self, other: Fraction) -> Fraction {
+  Fraction {
+    numerator: @numerator.mul(other.numerator),
+    denominator: @denominator.mul(other.denominator),
+  }
+}
+
+pub fn Fraction.plus(self, other: Fraction) -> Fraction {
+  Fraction {
+    numerator: @numerator.mul(other.denominator).add(other.numerator.mul(@denominator)),
+    denominator: @denominator.mul(other.denominator),
+  }
+}
+
+// As in "2/3".
+pub fn Fraction.lowest_terms(self) -> Text {
+  common = @numerator.magnitude.gcd(@denominator.magnitude).to_integer()
+  "{divide(@numerator, common)}/{divide(@denominator, common)}"
+}
+
+// Every digit of the number, as in "0.125", or none if they never end.
+pub fn Fraction.exact_decimal(self) -> Text? {
+  // Each place clears a 2 and a 5 from the denominator, which has fewer of either than it has bits.
+  places = @denominator.magnitude.bit_length()
+  if not @fits_in(places) { return none }
+  digits = @rounded(places)
+  digits.trim_end_chars("0").trim_suffix(".")
+}
+
+// Whether this many decimal places hold the number exactly.
+pub fn Fraction.fits_in(self, places: Size) -> Bool {
+  scaled = @numerator.mul(ten_to(places))
+  divide(scaled, @denominator).mul(@denominator) == scaled
+}
+
+// The number to this many decimal places, with a half rounded up.
+pub fn Fraction.rounded(self, places: Size) -> Text {
+  require places > 0
+
+  units = divide(@numerator.mul(ten_to(places)), @denominator)
+  digits = units.decimal().pad_start(places + 1, '0')
+  point = digits.size - places
+  "{digits[..point]}.{digits[point..]}"
+}
+
+fn divide(dividend: Integer, divisor: Integer) -> Integer {
+  dividend.div_rounded(divisor, :half_up) else panic("a denominator is never 0")
+}
