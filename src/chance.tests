@@ -1,0 +1,17 @@
+fn chance(text: Str) -> Chance { Chance.read(text) else panic("that's a chance") }
+
+test "a chance may be a percentage, a decimal or a fraction" {
+  expect chance(each("85%", "85 %", "85.0%", "0.85", "17/20")).text() == "85%"
+  expect chance(each("100%", "1", "9/9")).text() == "100%"
+  expect chance(each("0%", "0", "0/9")).text() == "0%"
+}
+
+test "a chance is from 0 to 1, so a bare 85 isn't taken for a percentage" {
+  expect Chance.read(each("85", "100.01%", "3/2", "-1%", "%", "5%%", "", "often")) is none
+}
+
+test "a chance is never shown only rounded" {
+  expect chance("1/64").describe() == "1.5625%"
+  expect chance("4/6").describe() == "2/3 (about 66.67%)"
+  expect chance("4/6").opposite().describe() == "1/3 (about 33.33%)"
+}
