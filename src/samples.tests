@@ -1,0 +1,26 @@
+// Desks for the tests to share.
+import ./chance { Chance }
+import ./desk { Desk, Reader }
+import ./fraction { Fraction }
+
+pub fn number(text: Str) -> Fraction { Fraction.read(text) else panic("that's a number") }
+pub fn percent(text: Str) -> Chance { Chance.read(text) else panic("that's a chance") }
+
+// Each reader is written as in "Ana 0.5 90% 30%".
+pub fn desk_of(readers: [Str], strong: Str, lose: Str, advance: Str) -> Desk {
+  Desk {
+    readers: readers.map(reader_of),
+    strong_share: percent(strong),
+    lose_hours: number(lose),
+    advance_hours: number(advance),
+  }
+}
+
+fn reader_of(line: Str) -> Reader {
+  [name, hours, strong, weak] = line.words().list() else panic("a reader has four words")
+  Reader { name, hours: number(hours), likes_strong: percent(strong), likes_weak: percent(weak) }
+}
+
+pub fn two_readers() -> Desk {
+  desk_of(["Ana 0.5 90% 30%", "Ben 2 80% 10%"], "10%", "200", "20")
+}
