@@ -1,7 +1,8 @@
-// Desks for the tests to share.
+// Desks and plans for the tests to share.
 import ./chance { Chance }
 import ./desk { Desk, Reader }
 import ./fraction { Fraction }
+import ./plan { Plan }
 
 pub fn number(text: Str) -> Fraction { Fraction.read(text) else panic("that's a number") }
 pub fn percent(text: Str) -> Chance { Chance.read(text) else panic("that's a chance") }
@@ -24,3 +25,10 @@ fn reader_of(line: Str) -> Reader {
 pub fn two_readers() -> Desk {
   desk_of(["Ana 0.5 90% 30%", "Ben 2 80% 10%"], "10%", "200", "20")
 }
+
+pub fn ask(reader: Size, take if_liked: Plan, take if_disliked: Plan) -> Plan {
+  :ask(reader, Frozen.of(if_liked), Frozen.of(if_disliked))
+}
+
+pub fn advance() -> Plan { :decide(:advance) }
+pub fn reject() -> Plan { :decide(:reject) }
