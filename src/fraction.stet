@@ -76,3 +76,31 @@ pub fn Fraction.rounded(self, places: Size) -> Text {
 fn divide(dividend: Integer, divisor: Integer) -> Integer {
   dividend.div_rounded(divisor, :half_up) else panic("a denominator is never 0")
 }
+
+// Whether `numerator` over `denominator` is the same number as `fraction`.
+pub spec fn is_same_number(numerator: Integer, denominator: Integer, fraction: Fraction) -> Bool {
+  numerator.value() * fraction.denominator.value()
+    == fraction.numerator.value() * denominator.value()
+}
+
+pub data Common { numerators: List<Integer>, denominator: Integer }
+
+// The same numbers, all over one denominator.
+pub fn over_one_denominator(fractions: [Fraction]) -> Common {
+  claim result.denominator.value() > 0, result.numerators.size == fractions.size
+  claim every i in 0..fractions.size {
+    is_same_number(result.numerators[i], result.denominator, fractions[i])
+  }
+
+  var numerators = List<Integer>(), denominator = Integer.from_int(1)
+  for at, fraction in fractions {
+    invariant denominator.value() > 0, numerators.size == at
+    invariant every i in 0..at { is_same_number(numerators[i], denominator, fractions[i]) }
+
+    numerators = numerators.map(numerator => numerator.mul(fraction.denominator))
+    numerators.push(fraction.numerator.mul(denominator))
+    denominator = denominator.mul(fraction.denominator)
+  }
+
+  Common { numerators, denominator }
+}

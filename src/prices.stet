@@ -1,0 +1,147 @@
+// Expected costs as whole numbers, so that they add and compare exactly.
+//
+// Picture a pile of equally likely books, in which every kind and set of opinions turns up exactly
+// as often as it should. Time is counted in ticks, which divide all of the desk's hours evenly. A
+// cost is the ticks that are spent on the whole pile.
+import big { Integer }
+import ./desk { Desk, Kind, Opinion, ways }
+import ./fraction { Fraction, is_same_number, over_one_denominator }
+import ./plan { Decision, Plan }
+
+pub type Prices {
+  pub readonly desk: Desk,
+  ticks_per_hour: Integer,
+  reading_ticks: List<Integer>,
+  lose_ticks: Integer,
+  advance_ticks: Integer,
+  strong_copies: Integer,  // how many books in the pile each way of reading a strong one stands for
+  weak_copies: Integer,
+}
+  // The ticks are exactly the desk's hours.
+  claim @ticks_per_hour.value() > 0, @reading_ticks.size == @desk.readers.size
+  claim every i in 0..@desk.readers.size {
+    is_same_number(@reading_ticks[i], @ticks_per_hour, @desk.readers[i].hours)
+  }
+  claim is_same_number(@lose_ticks, @ticks_per_hour, @desk.lose_hours)
+  claim is_same_number(@advance_ticks, @ticks_per_hour, @desk.advance_hours)
+  // The pile has exactly the desk's share of strong books.
+  claim has_share(
+    @strong_copies.value() * ways(@desk.readers, :strong, @desk.no_opinions()),
+    @weak_copies.value() * ways(@desk.readers, :weak, @desk.no_opinions()),
+    @desk.strong_share.fraction.numerator.value(),
+    @desk.strong_share.fraction.denominator.value(),
+  )
+
+// Whether there are any books, and exactly `part` in `whole` of them are strong.
+spec fn has_share(strong: Int, weak: Int, part: Int, whole: Int) -> Bool {
+  strong + weak > 0 and strong * whole == (strong + weak) * part
+}
+
+proof fn copies_keep_share(part: Int, whole: Int, strong_ways: Int, weak_ways: Int) {
+  require whole > 0, strong_ways > 0, weak_ways > 0
+  claim has_share(
+    part * weak_ways * strong_ways,
+    (whole - part) * strong_ways * weak_ways,
+    part,
+    whole,
+  )
+
+  prove part * weak_ways * strong_ways + (whole - part) * strong_ways * weak_ways
+    == whole * (strong_ways * weak_ways)
+  prove strong_ways * weak_ways > 0
+  prove whole * (strong_ways * weak_ways) > 0
+}
+
+pub fn Prices.new(take desk: Desk) -> Prices {
+  claim result.desk == old desk
+
+  ticks = over_one_denominator(
+    desk.readers.map(reader => reader.hours) + [desk.lose_hours, desk.advance_hours]
+  )
+  count = desk.readers.size
+  strong_ways = desk.chance_of(:strong, desk.no_opinions()).fraction.denominator
+  weak_ways = desk.chance_of(:weak, desk.no_opinions()).fraction.denominator
+  share = desk.strong_share.fraction
+  proof copies_keep_share(
+    share.numerator.value(),
+    share.denominator.value(),
+    strong_ways.value(),
+    weak_ways.value(),
+  )
+  Prices {
+    ticks_per_hour: ticks.denominator,
+    reading_ticks: ticks.numerators[..count],
+    lose_ticks: ticks.numerators[count],
+    advance_ticks: ticks.numerators[count + 1],
+    strong_copies: share.numerator.mul(weak_ways),
+    weak_copies: desk.strong_share.opposite().fraction.numerator.mul(strong_ways),
+    desk,
+  }
+}
+
+// What it costs to follow a plan for the books that have these opinions.
+pub spec fn Prices.cost(self, plan: Plan, opinions: [Opinion]) -> Int {
+  match plan {
+    :decide(decision) => @cost_of_mistakes(decision, opinions)
+    :ask(reader, if_liked, if_disliked) => {
+      if reader >= opinions.size { return 0 }
+      @cost_of_time(reader, opinions)
+        + @cost(if_liked.value, opinions.with_item_at(reader, :liked))
+        + @cost(if_disliked.value, opinions.with_item_at(reader, :disliked))
+    }
+  }
+}
+
+pub spec fn Prices.cost_of_mistakes(self, decision: Decision, opinions: [Opinion]) -> Int {
+  opaque
+  match decision {
+    :advance => @books(:weak, opinions) * @advance_ticks.value()
+    :reject => @books(:strong, opinions) * @lose_ticks.value()
+  }
+}
+
+pub spec fn Prices.cost_of_time(self, reader: Size, opinions: [Opinion]) -> Int {
+  opaque
+  if reader >= @reading_ticks.size { return 0 }
+  (@books(:strong, opinions) + @books(:weak, opinions)) * @reading_ticks[reader].value()
+}
+
+spec fn Prices.books(self, kind: Kind, opinions: [Opinion]) -> Int {
+  copies = if kind == :strong { @strong_copies } else { @weak_copies }
+  copies.value() * ways(@desk.readers, kind, opinions)
+}
+
+// What each possible next step costs by itself, for the books that have one set of opinions.
+pub data Quote { advance: Integer, reject: Integer, readings: List<Integer> }
+
+pub fn Prices.quote(self, opinions: [Opinion]) -> Quote {
+  require opinions.size == @desk.readers.size
+  claim result.advance.value() == @cost_of_mistakes(:advance, opinions)
+  claim result.reject.value() == @cost_of_mistakes(:reject, opinions)
+  claim result.readings.size == opinions.size
+  claim every i in 0..opinions.size { result.readings[i].value() == @cost_of_time(i, opinions) }
+
+  strong = @count_books(:strong, opinions)
+  weak = @count_books(:weak, opinions)
+  books = strong.add(weak)
+  Quote {
+    advance: weak.mul(@advance_ticks),
+    reject: strong.mul(@lose_ticks),
+    readings: @reading_ticks.map(ticks => books.mul(ticks)),
+  }
+}
+
+// A cost for the whole pile, as hours for each manuscript.
+pub fn Prices.hours_each(self, cost: Integer) -> Fraction {
+  start = @desk.no_opinions()
+  books = @count_books(:strong, start).add(@count_books(:weak, start))
+  Fraction { numerator: cost, denominator: books.mul(@ticks_per_hour) }
+}
+
+fn Prices.count_books(self, kind: Kind, opinions: [Opinion]) -> Integer {
+  require opinions.size == @desk.readers.size
+  claim result.value() == @books(kind, opinions)
+
+  copies = if kind == :strong { @strong_copies } else { @weak_copies }
+  copies.mul(@desk.count_ways(kind, opinions))
+}
