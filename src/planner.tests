@@ -1,0 +1,39 @@
+import ./desk { Desk }
+import ./samples { advance, ask, desk_of, reject, two_readers }
+
+fn plan_for(desk: Desk) -> Plan { cheapest(Prices.new(desk)).plan.value }
+
+test "the quick reader screens, and the careful one is asked only where it pays" {
+  // Ana's half hour, 36% of Ben's two hours, 2.8% of 200 hours and 2.7% of 20 hours.
+  prices = Prices.new(two_readers())
+  best = cheapest(prices)
+  expect best.plan.value == ask(0, ask(1, advance(), reject()), reject())
+  expect prices.hours_each(best.cost).exact_decimal() == "7.36"
+}
+
+test "a reading that only breaks even isn't requested" {
+  expect plan_for(desk_of(["Ana 5 100% 0%"], "50%", "10", "20")) == reject()
+  expect plan_for(desk_of(["Ana 4.999999999999999999999 100% 0%"], "50%", "10", "20"))
+    == ask(0, advance(), reject())
+}
+
+test "a free reader who tells nothing isn't asked, even ahead of one who does" {
+  idle = each("Idle 0 50% 50%", "Idle 0 100% 100%", "Idle 0 0% 0%")
+  expect plan_for(desk_of([idle, "Ana 1 90% 10%"], "50%", "20", "20"))
+    == ask(1, advance(), reject())
+}
+
+test "a reader who prefers weak books is read the other way round" {
+  expect plan_for(desk_of(["Ana 1 10% 90%"], "50%", "20", "20")) == ask(0, reject(), advance())
+}
+
+test "a tie goes to advancing, and to the reader who's listed first" {
+  expect plan_for(desk_of([], "50%", "20", "20")) == advance()
+  expect plan_for(desk_of(["Ana 1 100% 0%", "Ben 1 100% 0%"], "50%", "20", "20"))
+    == ask(0, advance(), reject())
+}
+
+test "nobody reads if there's no doubt" {
+  expect plan_for(desk_of(["Ana 0 90% 10%"], "0%", "20", "20")) == reject()
+  expect plan_for(desk_of(["Ana 0 90% 10%"], "100%", "20", "20")) == advance()
+}
