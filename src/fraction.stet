@@ -5,17 +5,23 @@ import big { Integer }
 pub data Fraction { numerator: Integer, denominator: Integer }
   where numerator.sign() >= 0, denominator.sign() > 0
 
-// Reads "3", "1.5", ".5" or "2/3".
-pub fn Fraction.read(text: Str) -> Fraction? {
-  if text.cut('/') is (top, some(bottom)) {
-    denominator = try read_digits(bottom.trim())
-    if denominator.is_zero() { return none }
-    return Fraction { numerator: try read_digits(top.trim()), denominator }
-  }
+pub Fraction is Shown, FromText {
+  misfit = "must be a number that's 0 or more, as in 2, 1.5 or 1/3"
 
-  (whole, after_point) = text.cut('.')
-  decimals = after_point else ""
-  Fraction { numerator: try read_digits(whole + decimals), denominator: ten_to(decimals.size) }
+  fn text(self) -> Text { @exact_decimal() else @lowest_terms() }
+
+  // Reads "3", "1.5", ".5" or "2/3".
+  fn read(text: Str) -> Fraction? {
+    if text.cut('/') is (top, some(bottom)) {
+      denominator = try read_digits(bottom.trim())
+      if denominator.is_zero() { return none }
+      return Fraction { numerator: try read_digits(top.trim()), denominator }
+    }
+
+    (whole, after_point) = text.cut('.')
+    decimals = after_point else ""
+    Fraction { numerator: try read_digits(whole + decimals), denominator: ten_to(decimals.size) }
+  }
 }
 
 fn read_digits(text: Str) -> Integer? {

@@ -1,0 +1,51 @@
+const header = "name,hours,likes strong,likes weak\n"
+
+fn summarize(text: Str) -> List<Text> {
+  readers = read_readers(text) catch e { return ["line {e.line}: {e.message}"] }
+  readers.map(it => "{it.name}|{it.hours}|{it.likes_strong}|{it.likes_weak}")
+}
+
+test "each row is a reader" {
+  expect summarize("{header}Ana,0.5,90%,0.3\n\"Ben, Jr.\",1/3,2/3,0")
+    == ["Ana|0.5|90%|30%", "Ben, Jr.|1/3|2/3|0%"]
+  expect summarize(header) == []
+}
+
+test "a spreadsheet's export is read as it comes" {
+  text =
+    "\u{feff}Likes_Weak; Name ;Notes;HOURS;likes strong\r\n30% ; Zoë  Ng;x;2;90%\r\n;;;;\r\n\r\n"
+  expect summarize(text) == ["Zoë Ng|2|90%|30%"]
+}
+
+test "there may be eight readers, and no more" {
+  eight = header + List.filled_by(8, i => "R{i},1,90%,10%\n").join("")
+  expect read_readers(eight).size == 8
+  expect summarize("{eight}Ninth,1,90%,10%") == ["line 10: there can be at most 8 readers"]
+}
+
+test "nobody is listed twice, however the name is typed" {
+  name = each("Zoë Ng", "ZOË NG", " Zoë   Ng ", "Zoe\u{308} Ng", "Zoë\u{a0}Ng")
+  expect read_readers("{header}Zoë Ng,1,90%,10%\n{name},2,80%,20%") fails Problem { line: 3, .. }
+}
+
+test "a mistake is reported with its line" {
+  expect summarize(each("", "Ana,1,90%,10%", "name,hours,likes strong"))
+    == ["line 1: the first row must name the columns: name, hours, likes strong, likes weak"]
+  expect summarize("{header} ,1,90%,10%") == ["line 2: the reader has no name"]
+  expect summarize("{header}A\u{1b}[2J,1,90%,10%")
+    == ["line 2: the name has a control character in it"]
+  expect summarize("{header}\nAna,-1,90%,10%")
+    == ["line 3: hours must be a number that's 0 or more, as in 2, 1.5 or 1/3"]
+  expect summarize("{header}Ana,1,90,10%")
+    == ["line 2: likes strong must be from 0% to 100%, as in 85%, 0.85 or 17/20"]
+  expect summarize("{header}Ana,1,90%,")
+    == ["line 2: likes weak must be from 0% to 100%, as in 85%, 0.85 or 17/20"]
+  expect read_readers("{header}Ana,1,90%") fails Problem { line: 2, .. }
+}
+
+test "a damaged file is read or refused, and never panics" (position: u16, new_byte: u8?) {
+  var input = copy "{header}Ana,0.5,90%,0.3\n\"Ben\",1/3,2/3,0\n".bytes
+  at = Int(position) % input.size
+  if new_byte is some(byte) { input[at] = byte } else { input.truncate(at) }
+  _ = summarize(input.utf8_lossy())
+}
