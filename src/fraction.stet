@@ -48,6 +48,14 @@ pub fn Fraction.plus(self, other: Fraction) -> Fraction {
   }
 }
 
+// `other` mustn't be the larger.
+pub fn Fraction.minus(self, other: Fraction) -> Fraction {
+  Fraction {
+    numerator: @numerator.mul(other.denominator).sub(other.numerator.mul(@denominator)),
+    denominator: @denominator.mul(other.denominator),
+  }
+}
+
 // As in "2/3".
 pub fn Fraction.lowest_terms(self) -> Text {
   common = @numerator.magnitude.gcd(@denominator.magnitude).to_integer()

@@ -93,8 +93,22 @@ pub fn Plan.chance_to(self, decision: Decision, desk: Desk, kind: Kind) -> Chanc
   }
 }
 
-// The chances of all endings add to exactly one, for either kind of book: together, the endings
-// have just as many ways as the plan began with.
+// The chances of all the endings, added up.
+pub fn Plan.chance_to_end(self, desk: Desk, kind: Kind) -> Chance {
+  proved require asks_each_once(self, desk.no_opinions())
+
+  // They add to exactly one, for either kind of book.
+  claim result.fraction.numerator.value() == result.fraction.denominator.value()
+
+  advanced = @chance_to(:advance, desk, kind).fraction
+  rejected = @chance_to(:reject, desk, kind).fraction
+  proof endings_add_to_one(self, desk.readers, kind, desk.no_opinions())
+  Chance {
+    fraction: Fraction { ..advanced, numerator: advanced.numerator.add(rejected.numerator) },
+  }
+}
+
+// Together, the endings have just as many ways as the plan began with.
 pub proof fn endings_add_to_one(plan: Plan, readers: [Reader], kind: Kind, opinions: [Opinion]) {
   require opinions.size == readers.size, asks_each_once(plan, opinions)
   claim ways_to(:advance, plan, readers, kind, opinions)
