@@ -1,0 +1,25 @@
+#!/bin/sh
+# Runs the built program on eight readers, with stakes that make it ask all of them.
+set -eu
+
+# The argument is more digits for the end of each rate.
+eight_readers() {
+  echo 'name,hours,likes strong,likes weak'
+  for i in 1 2 3 4 5 6 7 8; do
+    echo "R$i,0.0$i,0.$((60 + i))$1,0.$((41 - 2 * i))$1"
+  done
+}
+
+# These figures were worked out separately, with Python's exact fractions.
+eight_readers '' | "$PROGRAM" - --strong 50% --lose 1000 --advance 1000 > out
+test "$(grep -c ' reads$' out)" = 116
+test "$(grep -cE 'ADVANCE|REJECT' out)" = 117
+grep -qxE 'All endings +100% +100%' out
+grep -qx 'Chance of losing a strong book  16.7091358534144%' out
+grep -qx 'Chance of advancing a weak one  15.72434235679875%' out
+grep -qx 'Expected hours per manuscript  ~162.42' out
+
+# Rates with far more digits than a machine word holds.
+eight_readers 1234567890123456789012345678901234567891 |
+  "$PROGRAM" - --strong 1/3 --lose 2000 --advance 1000 > out
+grep -qxE 'All endings +100% +100%' out
