@@ -19,7 +19,11 @@ pub data Desk {
 // What one reader has said. A list of these, in the readers' order, is all that's known of a book.
 pub type Opinion = unread | liked | disliked
 
-pub fn Desk.no_opinions(self) -> List<Opinion> { List.filled(@readers.size, Opinion.unread) }
+pub fn Desk.no_opinions(self) -> List<Opinion> {
+  claim result.size == @readers.size, every opinion in result { opinion == :unread }
+
+  List.filled(@readers.size, Opinion.unread)
+}
 
 pub fn Reader.likes(self, kind: Kind) -> Chance {
   match kind {
