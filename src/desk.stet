@@ -91,11 +91,5 @@ pub proof fn reading_splits_ways(readers: [Reader], kind: Kind, opinions: [Opini
   last = readers.size - 1
   if at < last {
     reading_splits_ways(readers[..last], kind, opinions[..last], at)
-    prove opinions.with_item_at(at, :liked)[..last] == opinions[..last].with_item_at(at, :liked)
-    prove opinions.with_item_at(at, :disliked)[..last]
-      == opinions[..last].with_item_at(at, :disliked)
-  } else {
-    prove opinions.with_item_at(at, :liked)[..last] == opinions[..last]
-    prove opinions.with_item_at(at, :disliked)[..last] == opinions[..last]
   }
 }

@@ -45,11 +45,6 @@ proof fn copies_keep_share(part: Int, whole: Int, strong_ways: Int, weak_ways: I
     part,
     whole,
   )
-
-  prove part * weak_ways * strong_ways + (whole - part) * strong_ways * weak_ways
-    == whole * (strong_ways * weak_ways)
-  prove strong_ways * weak_ways > 0
-  prove whole * (strong_ways * weak_ways) > 0
 }
 
 pub fn Prices.new(take desk: Desk) -> Prices {
