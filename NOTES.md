@@ -12,3 +12,17 @@
 4. Another reading is requested only when it lowers the total expected cost, even if it's free.
 5. The chances of all endings add to exactly one, for strong and for weak submissions alike.
 6. The odds of losing a good book or advancing a weak one are exact, and are those of the chart.
+
+## Other rules
+- Of equally cheap plans, the one with the fewest readings in its chart wins. After that a tie goes
+  to the reader who's listed first, and a tie between the two decisions goes to advancing.
+- A chance is always printed exactly: as a percentage if its digits end, and otherwise as a fraction.
+  Expected hours are rounded to two places, halves up, with a ~ if that changed them, so the parts
+  may seem to miss their total by 0.01. The plan is chosen before any rounding.
+- A chance with no % is a share of one, so `1` is 100% and `85` is refused.
+- Hours may be 0, a reader may prefer weak books, and the list may have no readers at all.
+- Names that differ only in case, spacing or how an accent was typed are the same reader, and the
+  list is refused. So is a name that's blank or has a control character.
+- The list is UTF-8, separated by commas, semicolons, tabs or bars. Its columns may come in any order
+  and case, with _ for a space. Other columns and blank rows are ignored. A decimal comma is refused.
+- The output ends with what deciding unread would cost, and with any readers who are never asked.
