@@ -1,59 +1,71 @@
-// Checks the printed chart against SPEC.md on small desks, by trying every plan there is. It
-// follows the chart as a person would, and shares no arithmetic with the program.
+// Checks the printed chart against SPEC.md and NOTES.md. It types a desk in, follows the chart as a
+// person would, and shares no arithmetic with the program.
+import random
 import ./chart
-import ./samples { desk_of }
+import ./desk { Desk }
+import ./roster
+import ./samples { number, percent }
 
-type Tenths = Int where 0 <= it <= 10
-type ReadingHours = Int where 0 <= it <= 3
-type MistakeHours = Int where 0 <= it <= 100
+// So many out of so many, as in 14 of the 19 strong books that someone has read.
+data Rate { part: Int, whole: Int }
 
-data Person { hours: ReadingHours, likes_strong: Tenths, likes_weak: Tenths }
-data Agency { people: [Person; 3], strong: Tenths, lose: MistakeHours, advance: MistakeHours }
+// Times are in minutes.
+data Person { time: Int, likes_strong: Rate, likes_weak: Rate }
+data Agency { people: List<Person>, strong: Rate, lose: Int, advance: Int }
 
-// A manuscript, with the verdict that each person would give. Of 1,000 of its kind, `count` are so.
-data Book { is_strong: Bool, liked_by: List<Bool>, count: Int }
+// A manuscript, with a bit for each person who would like it. Among books of its kind, `count` are
+// like this one, and among all submissions, `submitted` are.
+data Book { is_strong: Bool, liked_by: Int, count: i128, submitted: i128 }
 
-type Step = stop(advances: Bool, odds: List<Text>) | read(who: Size, liked: Step, disliked: Step)
+type Step = stop(advances: Bool, odds: Text) | read(who: Size, liked: Step, disliked: Step)
 
-const names: List<Text> = ["A", "B", "C"]
+const names: List<Text> = ["A", "B", "C", "D", "E", "F", "G", "H"]
+
+fn Person.likes(self, is_strong: Bool) -> Rate {
+  if is_strong { @likes_strong } else { @likes_weak }
+}
+
+fn Rate.cases(self, happens: Bool) -> Int {
+  if happens { @part } else { @whole - @part }
+}
+
+fn has_bit(bits: Int, who: Size) -> Bool { ((bits >> who) & 1) == 1 }
 
 fn all_books(agency: Agency) -> List<Book> {
   var books = List<Book>()
   for is_strong in [true, false] {
-    for verdicts in 0..8 {
-      liked_by = List.filled_by(3, who => ((verdicts >> who) & 1) == 1)
-      var count = 1
+    for liked_by in 0..(1 << agency.people.size) {
+      var count = i128(1), copies = i128(agency.strong.cases(is_strong))
       for who, person in agency.people {
-        likes = if is_strong { person.likes_strong } else { person.likes_weak }
-        count *= if liked_by[who] { likes } else { 10 - likes }
+        count *= person.likes(is_strong).cases(has_bit(liked_by, who))
+        copies *= person.likes(not is_strong).whole
       }
 
-      books.push(Book { is_strong, liked_by, count })
+      books.push(Book { is_strong, liked_by, count, submitted: count * copies })
     }
   }
 
   books
 }
 
-// Costs are the hours spent on 10,000 submissions.
-fn Agency.submissions(self, book: Book) -> Int {
-  book.count * if book.is_strong { @strong } else { 10 - @strong }
-}
+fn submissions(books: [Book]) -> i128 { books.sum(book => book.submitted) }
 
-fn Agency.stopping(self, books: [Book], advances: Bool) -> Int {
-  wronged = books.filter(book => book.is_strong != advances)
-  wronged.sum(book => @submissions(book)) * if advances { @advance } else { @lose }
-}
-
-fn Agency.reading(self, books: [Book], who: Size) -> Int {
-  books.sum(book => @submissions(book)) * @people[who].hours
+fn of_kind(books: [Book], is_strong: Bool) -> List<Book> {
+  books.filter(book => book.is_strong == is_strong)
 }
 
 fn judged(books: [Book], who: Size, likes: Bool) -> List<Book> {
-  books.filter(book => book.liked_by[who] == likes)
+  books.filter(book => has_bit(book.liked_by, who) == likes)
 }
 
-fn Agency.following(self, step: Step, books: [Book]) -> Int {
+// Costs are the minutes spent on all submissions.
+fn Agency.stopping(self, books: [Book], advances: Bool) -> i128 {
+  submissions(of_kind(books, not advances)) * if advances { @advance } else { @lose }
+}
+
+fn Agency.reading(self, books: [Book], who: Size) -> i128 { submissions(books) * @people[who].time }
+
+fn Agency.following(self, step: Step, books: [Book]) -> i128 {
   match step {
     :stop(advances, _) => @stopping(books, advances)
     :read(who, liked, disliked) => @reading(books, who)
@@ -63,8 +75,8 @@ fn Agency.following(self, step: Step, books: [Book]) -> Int {
 }
 
 // Three people make 16,430 plans.
-fn Agency.every_plans_cost(self, books: [Book], unread: [Size]) -> List<Int> {
-  var costs: List<Int> = [@stopping(books, true), @stopping(books, false)]
+fn Agency.every_plans_cost(self, books: [Book], unread: [Size]) -> List<i128> {
+  var costs: List<i128> = [@stopping(books, true), @stopping(books, false)]
   for who in unread {
     others = unread.filter(other => other != who)
     reading = @reading(books, who)
@@ -77,13 +89,48 @@ fn Agency.every_plans_cost(self, books: [Book], unread: [Size]) -> List<Int> {
   costs
 }
 
+// A plan's first step, as the chart words it, with the cost and the readings of the whole plan.
+data Choice { first_step: Text, cost: i128, readings: Int }
+
+// The books on a route are told from those on any other by their least and greatest `liked_by`.
+type Choices = Map<(Int, Int), Choice>
+
+// Four people make too many plans to list, so this takes the best after each first step.
+fn Agency.best_choice(self, books: [Book], unread: [Size], edit known: Choices) -> Choice {
+  route = (books[0].liked_by, books[books.size - 1].liked_by)
+  if known.get(route) is some(choice) { return choice }
+
+  // These are in the order that wins a tie, and the sort is stable.
+  var choices: List<Choice> = [
+    Choice { first_step: "ADVANCE", cost: @stopping(books, true), readings: 0 },
+    Choice { first_step: "REJECT", cost: @stopping(books, false), readings: 0 },
+  ]
+
+  for who in unread {
+    others = unread.filter(other => other != who)
+    liked = @best_choice(judged(books, who, true), others, edit known)
+    disliked = @best_choice(judged(books, who, false), others, edit known)
+    choices.push(Choice {
+      first_step: names[who],
+      cost: @reading(books, who) + liked.cost + disliked.cost,
+      readings: 1 + liked.readings + disliked.readings,
+    })
+  }
+
+  choices.sort_by(choice => (choice.cost, choice.readings))
+  known[route] = choices[0]
+  choices[0]
+}
+
+fn squeezed(line: Str) -> Text { line.words().list().join(" ") }
+
 fn parse_step(lines: [Str], edit at: Int, lead: Str, indent: Str) -> Step {
-  words = (lines[at].strip_prefix(lead) else panic("a branch is mislabeled")).words().list()
+  line = squeezed(lines[at].strip_prefix(lead) else panic("a branch is mislabeled"))
   at += 1
-  match words {
-    ["ADVANCE", strong, weak] => :stop(true, [strong, weak])
-    ["REJECT", strong, weak] => :stop(false, [strong, weak])
-    [name, "reads"] => {
+  match line.cut(' ') {
+    ("ADVANCE", some(odds)) => :stop(true, odds)
+    ("REJECT", some(odds)) => :stop(false, odds)
+    (name, some("reads")) => {
       liked = parse_step(lines, edit at, "{indent}├─ {name} likes it: ", "{indent}│  ")
       disliked = parse_step(lines, edit at, "{indent}└─ {name} doesn't: ", "{indent}   ")
       :read(names.find(name) else panic("there's no such reader"), liked, disliked)
@@ -92,75 +139,207 @@ fn parse_step(lines: [Str], edit at: Int, lead: Str, indent: Str) -> Step {
   }
 }
 
-fn share(books: [Book], is_strong: Bool) -> Text {
-  count = books.filter(book => book.is_strong == is_strong).sum(book => book.count)
-  if count % 10 == 0 { "{count / 10}%" } else { "{count / 10}.{count % 10}%" }
+fn two_places(top: i128, bottom: i128) -> Text {
+  hundredths = Int((200 * top + bottom) / (2 * bottom))
+  "{hundredths / 100}.{(hundredths % 100).zero_pad(2)}"
 }
 
-// Checks each route from this step, and returns the books that are decided wrongly.
-fn Agency.check_routes(self, step: Step, books: [Book], have_read: [Size]) -> List<Book> {
+// Long division. If an Int divides it, a number whose digits end has fewer than 64 places.
+fn all_places(top: Int, bottom: Int) -> Text? {
+  var places = "", rest = top % bottom
+  while rest != 0 {
+    if places.size == 64 { return none }
+    places.add_int(rest * 10 / bottom)
+    rest = rest * 10 % bottom
+  }
+
+  if places == "" { "{top / bottom}" } else { "{top / bottom}.{places}" }
+}
+
+fn reduced(top: Int, bottom: Int) -> Text { "{top / top.gcd(bottom)}/{bottom / top.gcd(bottom)}" }
+
+// Whatever can be typed as a decimal or a percentage is.
+fn typed_hours(minutes: Int) -> Text { all_places(minutes, 60) else reduced(minutes, 60) }
+
+fn Rate.typed(self) -> Text {
+  if all_places(100 * @part, @whole) is some(digits) { "{digits}%" } else { reduced(@part, @whole) }
+}
+
+// These books' share of all those of one kind.
+fn Agency.share(self, books: [Book], is_strong: Bool) -> Text {
+  part = Int(of_kind(books, is_strong).sum(book => book.count))
+  var whole = 1
+  for person in @people { whole *= person.likes(is_strong).whole }
+
+  exact = Rate { part, whole }.typed()
+  if exact.ends_with("%") { exact } else { "{exact} (about {two_places(100 * part, whole)}%)" }
+}
+
+fn Agency.hours_each(self, cost: i128) -> Text {
+  one_hour_each = 60 * submissions(all_books(self))
+  "{if 100 * cost % one_hour_each == 0 { "" } else { "~" }}{two_places(cost, one_hour_each)}"
+}
+
+// What following every route has shown.
+data Tally { mistakes: List<Book> = [], reading: i128 = 0, asked: List<Size> = [] }
+
+fn Agency.check_routes(
+  self,
+  step: Step,
+  books: [Book],
+  unread: [Size],
+  edit known: Choices,
+  edit tally: Tally,
+) {
+  best = @best_choice(books, unread, edit known)
+  cost = @following(step, books)
+  expect cost == best.cost
   match step {
     :stop(advances, odds) => {
-      expect odds == [share(books, true), share(books, false)]
-      books.filter(book => book.is_strong != advances)
+      expect best.first_step == if advances { "ADVANCE" } else { "REJECT" }
+      expect odds == "{@share(books, true)} {@share(books, false)}"
+      tally.mistakes += of_kind(books, not advances)
     }
     :read(who, liked, disliked) => {
-      expect not have_read.has(who)
-      cost = @following(step, books)
+      expect unread.has(who)
+      expect best.first_step == names[who]
       expect cost < @stopping(books, true) and cost < @stopping(books, false)
       expect cost < @following(liked, books) and cost < @following(disliked, books)
-      @check_routes(liked, judged(books, who, true), have_read + [who])
-        + @check_routes(disliked, judged(books, who, false), have_read + [who])
+      tally.reading += @reading(books, who)
+      tally.asked.push(who)
+
+      others = unread.filter(other => other != who)
+      @check_routes(liked, judged(books, who, true), others, edit known, edit tally)
+      @check_routes(disliked, judged(books, who, false), others, edit known, edit tally)
     }
   }
 }
 
-fn hours_text(cost: Int) -> Text {
-  hundredths = (cost + 50) / 100
-  "{if cost % 100 == 0 { "" } else { "~" }}{hundredths / 100}.{(hundredths % 100).zero_pad(2)}"
+fn Agency.typed_in(self) -> Desk {
+  var file = "name,hours,likes strong,likes weak\n"
+  for who, Person { time, likes_strong, likes_weak } in @people {
+    counted = "{likes_strong.part}/{likes_strong.whole}"
+    file.add("{names[who]},{typed_hours(time)},{counted},{likes_weak.typed()}\n")
+  }
+
+  Desk {
+    readers: roster.read_readers(file),
+    strong_share: percent("{@strong.part}/{@strong.whole}"),
+    lose_hours: number(typed_hours(@lose)),
+    advance_hours: number(typed_hours(@advance)),
+  }
 }
 
-fn check(agency: Agency) {
-  readers = List.filled_by(3, who => {
-    person = agency.people[who]
-    "{names[who]} {person.hours} {person.likes_strong}/10 {person.likes_weak * 10}%"
-  })
-
-  desk = desk_of(
-    readers.map(line => line[..]),
-    "{agency.strong}/10",
-    "{agency.lose}",
-    "{agency.advance}",
-  )
-  report = chart.report(desk)
+// Returns how many readings the chart has.
+fn check(agency: Agency) -> Size {
+  report = chart.report(agency.typed_in())
   lines = report.lines()
+  expect lines[0]
+    == "{agency.strong.typed()} of submissions are strong. "
+      + "Losing one costs {typed_hours(agency.lose)} h, "
+      + "and advancing a weak one {typed_hours(agency.advance)} h."
+  expect squeezed(lines[2]) == "Route Of strong books Of weak books"
   var at = 3
   first_step = parse_step(lines, edit at, "", "")
 
   books = all_books(agency)
+  everyone = List<Size>.filled_by(agency.people.size, who => who)
   cost = agency.following(first_step, books)
-  expect agency.every_plans_cost(books, [0, 1, 2]).min() == cost
+  if everyone.size <= 3 {
+    expect agency.every_plans_cost(books, everyone).min() == cost
+  }
 
-  mistakes = agency.check_routes(first_step, books, [])
-  losing = agency.stopping(mistakes, false)
-  advancing = agency.stopping(mistakes, true)
-  summary = lines[at..].filter(line => line != "").map(line => line.words().list().join(" "))
-  expect summary[..7] == [
+  var known = Choices(), tally = Tally {}
+  agency.check_routes(first_step, books, everyone, edit known, edit tally)
+  var summary: List<Text> = [
     "All endings 100% 100%",
-    "Chance of losing a strong book {share(mistakes, true)}",
-    "Chance of advancing a weak one {share(mistakes, false)}",
-    "Expected hours per manuscript {hours_text(cost)}",
-    "reading {hours_text(cost - losing - advancing)}",
-    "losing strong books {hours_text(losing)}",
-    "advancing weak ones {hours_text(advancing)}",
+    "Chance of losing a strong book {agency.share(tally.mistakes, true)}",
+    "Chance of advancing a weak one {agency.share(tally.mistakes, false)}",
+    "Expected hours per manuscript {agency.hours_each(cost)}",
+    "reading {agency.hours_each(tally.reading)}",
+    "losing strong books {agency.hours_each(agency.stopping(tally.mistakes, false))}",
+    "advancing weak ones {agency.hours_each(agency.stopping(tally.mistakes, true))}",
+    "With no reading, rejecting all costs {agency.hours_each(agency.stopping(books, false))} h "
+      + "and advancing all {agency.hours_each(agency.stopping(books, true))} h.",
   ]
+
+  idle = everyone.filter(who => not tally.asked.has(who)).map(who => names[who])
+  if not idle.is_empty() { summary.push("Never asked: {idle.join(", ")}") }
+  expect lines[at..].filter(line => line != "").map(squeezed) == summary
+  tally.asked.size
 }
 
-test "the printed chart is the cheapest of all plans, and its odds are right" (agency: Agency) {
-  check(agency)
+type Tenths = Int where 0 <= it <= 10
+type ReadingHours = Int where 0 <= it <= 3
+type MistakeHours = Int where 0 <= it <= 100
+
+data RoundPerson { hours: ReadingHours, likes_strong: Tenths, likes_weak: Tenths }
+
+fn rate(part: Int, whole: Int) -> Rate { Rate { part, whole } }
+
+fn round_agency(
+  people: [RoundPerson],
+  strong: Tenths,
+  lose: MistakeHours,
+  advance: MistakeHours,
+) -> Agency {
+  Agency {
+    people: people.map(person => Person {
+      time: 60 * person.hours,
+      likes_strong: rate(person.likes_strong, 10),
+      likes_weak: rate(person.likes_weak, 10),
+    }),
+    strong: rate(strong, 10),
+    lose: 60 * lose,
+    advance: 60 * advance,
+  }
+}
+
+test "the printed chart is the cheapest of all plans, and its odds are right" (
+  people: [RoundPerson; 3],
+  strong: Tenths,
+  lose: MistakeHours,
+  advance: MistakeHours,
+) {
+  _ = check(round_agency(people, strong, lose, advance))
 }
 
 // Generated stakes are often so low that nobody reads.
-test "the same holds when the stakes make for long routes" (people: [Person; 3]) {
-  check(Agency { people, strong: 4, lose: 100, advance: 70 })
+test "the same holds when the stakes make for long routes" (people: [RoundPerson; 3]) {
+  _ = check(round_agency(people, 4, 100, 70))
+}
+
+// A rate from a count of up to 30 books, which is about `low` to `high` percent.
+fn counted_rate(edit rng: random.Rng, low: Int, high: Int) -> Rate {
+  whole = 7 + rng.below(24)
+  rate((whole * (low + rng.below(high - low + 1)) + 50) / 100, whole)
+}
+
+// Its readers take up to three hours, to the nearest five minutes, and are mostly worth asking.
+fn real_agency(seed: u64, size: Size) -> Agency {
+  var rng = random.new(seed)
+  people = List.filled_by(size, _ => Person {
+    time: 5 * rng.below(37),
+    likes_strong: counted_rate(edit rng, 50, 95),
+    likes_weak: counted_rate(edit rng, 5, 55),
+  })
+
+  strong = counted_rate(edit rng, 10, 60)
+  Agency {
+    people,
+    strong,
+    lose: 30 * (200 + rng.below(1800)),
+    advance: 30 * (100 + rng.below(900)),
+  }
+}
+
+type FewReaders = Int where 0 <= it <= 6
+
+test "the same holds for rates from counts, and parts of an hour" (seed: u64, size: FewReaders) {
+  _ = check(real_agency(seed, size))
+}
+
+test "the same holds for seven and eight readers, on charts of many readings" {
+  set_time_limit(120s)
+  expect check(real_agency(u64(each(0..3)), each(7, 8))) >= 10
 }
