@@ -343,3 +343,18 @@ test "the same holds for seven and eight readers, on charts of many readings" {
   set_time_limit(120s)
   expect check(real_agency(u64(each(0..3)), each(7, 8))) >= 10
 }
+
+// Readers who are alike, free, perfect or useless, with even stakes, tie at all depths of a chart.
+test "every step breaks its ties by the rules" {
+  kinds = [
+    Person { time: 60, likes_strong: rate(3, 4), likes_weak: rate(1, 4) },
+    Person { time: 0, likes_strong: rate(3, 4), likes_weak: rate(1, 4) },
+    Person { time: 60, likes_strong: rate(1, 4), likes_weak: rate(3, 4) },
+    Person { time: 0, likes_strong: rate(1, 2), likes_weak: rate(1, 2) },
+    Person { time: 60, likes_strong: rate(1, 2), likes_weak: rate(0, 1) },
+    Person { time: 600, likes_strong: rate(1, 1), likes_weak: rate(0, 1) },
+  ]
+
+  people: List<Person> = [each(kinds), each(kinds), each(kinds), kinds[0]]
+  _ = check(Agency { people, strong: rate(1, 2), lose: 60 * 64, advance: 60 * 64 })
+}

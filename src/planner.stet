@@ -29,6 +29,9 @@ pub fn cheapest(prices: Prices) -> Priced {
     }
   }
 
+  // Wherever a manuscript has got to, the rest of the plan is the best from there, ties included.
+  claim is_best_at_every_step(prices, start, result.plan.value)
+
   var solved = Solved()
   solve(prices, prices.desk.no_opinions(), edit solved)
 }
@@ -46,10 +49,12 @@ fn solve(prices: Prices, opinions: [Opinion], edit solved: Solved) -> Priced {
   for reader, opinion in opinions {
     invariant all_are_best(prices, solved), is_priced_right(prices, opinions, best)
     invariant every other: Plan {
-      if asks_each_once(other, opinions) and begins_before(other, reader) {
-        is_as_good(prices, opinions, best, other)
+      if asks_each_once(other, opinions) and rank(other) < reader {
+        is_as_good(prices, opinions, best.plan.value, other)
       }
     }
+
+    invariant rank(best.plan.value) < reader, goes_on_best(prices, opinions, best.plan.value)
 
     if opinion != :unread { continue }
     liked = solve(prices, with_opinion(opinions, reader, :liked), edit solved)
@@ -88,9 +93,8 @@ spec fn all_are_best(prices: Prices, solved: Solved) -> Bool {
 }
 
 spec fn is_best(prices: Prices, opinions: [Opinion], priced: Priced) -> Bool {
-  is_priced_right(prices, opinions, priced) and every other: Plan {
-    if asks_each_once(other, opinions) { is_as_good(prices, opinions, priced, other) }
-  }
+  is_priced_right(prices, opinions, priced)
+    and is_best_at_every_step(prices, opinions, priced.plan.value)
 }
 
 spec fn is_priced_right(prices: Prices, opinions: [Opinion], priced: Priced) -> Bool {
@@ -99,15 +103,42 @@ spec fn is_priced_right(prices: Prices, opinions: [Opinion], priced: Priced) -> 
     and priced.asks == count_asks(priced.plan.value)
 }
 
-spec fn is_as_good(prices: Prices, opinions: [Opinion], priced: Priced, other: Plan) -> Bool {
-  cost = prices.cost(other, opinions)
-  priced.cost.value() < cost or (priced.cost.value() == cost and priced.asks <= count_asks(other))
+spec fn is_best_at_every_step(prices: Prices, opinions: [Opinion], plan: Plan) -> Bool {
+  is_best_from_here(prices, opinions, plan) and match plan {
+    :decide(_) => true
+    :ask(reader, if_liked, if_disliked) => reader < opinions.size
+      and is_best_at_every_step(prices, opinions.with_item_at(reader, :liked), if_liked.value)
+      and is_best_at_every_step(prices, opinions.with_item_at(reader, :disliked), if_disliked.value)
+  }
 }
 
-// Whether the plan decides at once, or first asks someone who's listed before `reader`.
-spec fn begins_before(plan: Plan, reader: Int) -> Bool {
+// Whether the plan is best at every step after its first.
+spec fn goes_on_best(prices: Prices, opinions: [Opinion], plan: Plan) -> Bool {
+  :ask(reader, if_liked, if_disliked) = plan else return true
+  reader < opinions.size
+    and is_best_at_every_step(prices, opinions.with_item_at(reader, :liked), if_liked.value)
+    and is_best_at_every_step(prices, opinions.with_item_at(reader, :disliked), if_disliked.value)
+}
+
+spec fn is_best_from_here(prices: Prices, opinions: [Opinion], plan: Plan) -> Bool {
+  every other: Plan {
+    if asks_each_once(other, opinions) { is_as_good(prices, opinions, plan, other) }
+  }
+}
+
+// The cost decides, then the number of readings, and then the first step.
+spec fn is_as_good(prices: Prices, opinions: [Opinion], plan: Plan, other: Plan) -> Bool {
+  (cost, other_cost) = (prices.cost(plan, opinions), prices.cost(other, opinions))
+  if cost != other_cost { return cost < other_cost }
+  if count_asks(plan) != count_asks(other) { return count_asks(plan) < count_asks(other) }
+  rank(plan) <= rank(other)
+}
+
+// Of first steps that tie, the lowest wins: advancing, rejecting, and then the readers as listed.
+spec fn rank(plan: Plan) -> Int {
   match plan {
-    :decide(_) => true
-    :ask(first, _, _) => first < reader
+    :decide(:advance) => -2
+    :decide(:reject) => -1
+    :ask(reader, _, _) => reader
   }
 }

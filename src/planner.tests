@@ -33,6 +33,23 @@ test "a tie goes to advancing, and to the reader who's listed first" {
     == ask(0, advance(), reject())
 }
 
+test "a tie further down the chart also goes to the reader who's listed first" {
+  // Quick never likes a weak book, so only a dislike needs a second opinion.
+  desk = desk_of(["Ana 2 100% 0%", "Quick 0.1 50% 0%", "Ben 2 100% 0%"], "50%", "20", "20")
+  expect plan_for(desk) == ask(1, advance(), ask(0, advance(), reject()))
+}
+
+test "fewer readings win a tie before the order of the list does" {
+  desk = desk_of(["Ana 0 50% 0%", "Ben 0 100% 0%"], "50%", "20", "20")
+  expect plan_for(desk) == ask(1, advance(), reject())
+}
+
+test "a tie between the decisions goes to advancing, whatever has been said" {
+  prices = Prices.new(desk_of(["Ana 1 75% 25%", "Ben 1 75% 25%"], "50%", "20", "20"))
+  var solved = Solved()
+  expect solve(prices, [:liked, :disliked], edit solved).plan.value == advance()
+}
+
 test "nobody reads if there's no doubt" {
   expect plan_for(desk_of(["Ana 0 90% 10%"], "0%", "20", "20")) == reject()
   expect plan_for(desk_of(["Ana 0 90% 10%"], "100%", "20", "20")) == advance()
