@@ -93,3 +93,13 @@ pub proof fn reading_splits_ways(readers: [Reader], kind: Kind, opinions: [Opini
     reading_splits_ways(readers[..last], kind, opinions[..last], at)
   }
 }
+
+// There's always some way to read a book.
+pub proof fn unread_has_ways(readers: [Reader], kind: Kind, opinions: [Opinion]) {
+  require every opinion in opinions { opinion == :unread }
+  claim ways(readers, kind, opinions) > 0
+
+  if readers.size == opinions.size and readers.size > 0 {
+    unread_has_ways(readers[..readers.size - 1], kind, opinions[..readers.size - 1])
+  }
+}

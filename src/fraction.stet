@@ -1,9 +1,12 @@
 // Exact numbers, as the desk types them and as the chart prints them.
 import big { Integer }
+import ./exact { Ratio, over }
 
 // A number that's 0 or more. It isn't kept in lowest terms, so `==` doesn't compare values.
 pub data Fraction { numerator: Integer, denominator: Integer }
   where numerator.sign() >= 0, denominator.sign() > 0
+
+pub spec fn Fraction.value(self) -> Ratio { over(@numerator.value(), @denominator.value()) }
 
 pub Fraction is Shown, FromText {
   misfit = "must be a number that's 0 or more, as in 2, 1.5 or 1/3"

@@ -3,10 +3,14 @@
 // Picture a pile of equally likely books, in which every kind and set of opinions turns up exactly
 // as often as it should. Time is counted in ticks, which divide all of the desk's hours evenly. A
 // cost is the ticks that are spent on the whole pile.
+part proofs/prices
+
 import big { Integer }
-import ./desk { Desk, Kind, Opinion, ways }
+import ./desk { Desk, Kind, Opinion, unread_has_ways, ways }
+import ./exact { Ratio, over }
+import ./expected
 import ./fraction { Fraction, is_same_number, over_one_denominator }
-import ./plan { Decision, Plan }
+import ./plan { Decision, Plan, ways_to }
 
 pub type Prices {
   pub readonly desk: Desk,
@@ -87,6 +91,15 @@ pub spec fn Prices.cost(self, plan: Plan, opinions: [Opinion]) -> Int {
   }
 }
 
+// The part of that cost that's spent on reading.
+pub spec fn Prices.cost_of_reading(self, plan: Plan, opinions: [Opinion]) -> Int {
+  :ask(reader, if_liked, if_disliked) = plan else return 0
+  if reader >= opinions.size { return 0 }
+  @cost_of_time(reader, opinions)
+    + @cost_of_reading(if_liked.value, opinions.with_item_at(reader, :liked))
+    + @cost_of_reading(if_disliked.value, opinions.with_item_at(reader, :disliked))
+}
+
 pub spec fn Prices.cost_of_mistakes(self, decision: Decision, opinions: [Opinion]) -> Int {
   opaque
   match decision {
@@ -102,9 +115,25 @@ pub spec fn Prices.cost_of_time(self, reader: Size, opinions: [Opinion]) -> Int 
 }
 
 spec fn Prices.books(self, kind: Kind, opinions: [Opinion]) -> Int {
-  copies = if kind == :strong { @strong_copies } else { @weak_copies }
-  copies.value() * ways(@desk.readers, kind, opinions)
+  @copies(kind) * ways(@desk.readers, kind, opinions)
 }
+
+spec fn Prices.copies(self, kind: Kind) -> Int {
+  if kind == :strong { @strong_copies.value() } else { @weak_copies.value() }
+}
+
+spec fn Prices.pile(self) -> Int {
+  @books(:strong, @desk.no_opinions()) + @books(:weak, @desk.no_opinions())
+}
+
+// What it costs to spend an hour on every book.
+pub spec fn Prices.one_hour_each(self) -> Int {
+  claim result > 0
+
+  @pile() * @ticks_per_hour.value()
+}
+
+pub spec fn Prices.in_hours(self, cost: Int) -> Ratio { over(cost, @one_hour_each()) }
 
 // What each possible next step costs by itself, for the books that have one set of opinions.
 pub data Quote { advance: Integer, reject: Integer, readings: List<Integer> }
@@ -128,6 +157,8 @@ pub fn Prices.quote(self, opinions: [Opinion]) -> Quote {
 
 // A cost for the whole pile, as hours for each manuscript.
 pub fn Prices.hours_each(self, cost: Integer) -> Fraction {
+  claim result.value() == @in_hours(cost.value())
+
   start = @desk.no_opinions()
   books = @count_books(:strong, start).add(@count_books(:weak, start))
   Fraction { numerator: cost, denominator: books.mul(@ticks_per_hour) }

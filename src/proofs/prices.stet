@@ -1,0 +1,137 @@
+// Why ticks that are spent on the pile come to the desk's expected hours.
+part of prices
+
+proof fn books_are_share(prices: Prices, kind: Kind, count: Int) {
+  claim over(prices.copies(kind) * count, prices.pile()).is_exactly(
+    expected.share(prices.desk, kind).times(expected.as_chance(prices.desk, kind, count))
+  )
+
+  all = ways(prices.desk.readers, kind, prices.desk.no_opinions())
+  unread_has_ways(prices.desk.readers, kind, prices.desk.no_opinions())
+  part_of_share(prices.copies(kind), count, all, prices.pile(), expected.share(prices.desk, kind))
+}
+
+proof fn part_of_share(copies: Int, count: Int, all: Int, pile: Int, share: Ratio) {
+  require all > 0, over(copies * all, pile).is_exactly(share)
+  claim over(copies * count, pile).is_exactly(share.times(over(count, all)))
+}
+
+// Spending ticks on some of the pile is spending those hours on that share of submissions.
+proof fn spending(prices: Prices, books: Int, share: Ratio, ticks: Integer, hours: Fraction) {
+  require over(books, prices.pile()).is_exactly(share)
+  require is_same_number(ticks, prices.ticks_per_hour, hours)
+  claim prices.in_hours(books * ticks.value()).is_exactly(share.times(hours.value()))
+
+  time = over(ticks.value(), prices.ticks_per_hour.value())
+  exact.products_agree(over(books, prices.pile()), share, time, hours.value())
+}
+
+proof fn time_is_hours(prices: Prices, reader: Size, opinions: [Opinion]) {
+  require reader < prices.desk.readers.size
+
+  spec reach = expected.chance_to_reach(prices.desk, opinions)
+  spec hours = prices.desk.readers[reader].hours
+  claim prices.in_hours(prices.cost_of_time(reader, opinions))
+    .is_exactly(reach.times(hours.value()))
+
+  desk = prices.desk
+  (strong, weak) = (ways(desk.readers, :strong, opinions), ways(desk.readers, :weak, opinions))
+  books_are_share(prices, :strong, strong)
+  books_are_share(prices, :weak, weak)
+  exact.counts_add(
+    prices.books(:strong, opinions),
+    prices.books(:weak, opinions),
+    prices.pile(),
+    expected.share(desk, :strong).times(expected.as_chance(desk, :strong, strong)),
+    expected.share(desk, :weak).times(expected.as_chance(desk, :weak, weak)),
+  )
+  books = prices.books(:strong, opinions) + prices.books(:weak, opinions)
+  spending(prices, books, reach, prices.reading_ticks[reader], hours)
+}
+
+pub proof fn reading_is_hours(prices: Prices, plan: Plan, opinions: [Opinion]) {
+  require opinions.size == prices.desk.readers.size
+  claim prices.in_hours(prices.cost_of_reading(plan, opinions))
+    .is_exactly(expected.reading_hours(prices.desk, plan, opinions))
+
+  if plan is :ask(reader, if_liked, if_disliked) and reader < opinions.size {
+    liked = opinions.with_item_at(reader, :liked)
+    disliked = opinions.with_item_at(reader, :disliked)
+    time_is_hours(prices, reader, opinions)
+    reading_is_hours(prices, if_liked.value, liked)
+    reading_is_hours(prices, if_disliked.value, disliked)
+    three_parts_add(
+      prices,
+      prices.cost_of_time(reader, opinions),
+      prices.cost_of_reading(if_liked.value, liked),
+      prices.cost_of_reading(if_disliked.value, disliked),
+      expected.chance_to_reach(prices.desk, opinions)
+        .times(prices.desk.readers[reader].hours.value()),
+      expected.reading_hours(prices.desk, if_liked.value, liked),
+      expected.reading_hours(prices.desk, if_disliked.value, disliked),
+    )
+  }
+}
+
+proof fn three_parts_add(prices: Prices, x: Int, y: Int, z: Int, a: Ratio, b: Ratio, c: Ratio) {
+  require prices.in_hours(x).is_exactly(a)
+  require prices.in_hours(y).is_exactly(b)
+  require prices.in_hours(z).is_exactly(c)
+  claim prices.in_hours(x + y + z).is_exactly(a.plus(b).plus(c))
+
+  exact.counts_add(x, y, prices.one_hour_each(), a, b)
+  exact.counts_add(x + y, z, prices.one_hour_each(), a.plus(b), c)
+}
+
+// The books of one kind in the pile that get this decision.
+spec fn Prices.decided(
+  self,
+  decision: Decision,
+  kind: Kind,
+  plan: Plan,
+  opinions: [Opinion],
+) -> Int {
+  @copies(kind) * ways_to(decision, plan, @desk.readers, kind, opinions)
+}
+
+proof fn cost_has_three_parts(prices: Prices, plan: Plan, opinions: [Opinion]) {
+  claim prices.cost(plan, opinions)
+    == prices.cost_of_reading(plan, opinions)
+      + prices.decided(:reject, :strong, plan, opinions) * prices.lose_ticks.value()
+      + prices.decided(:advance, :weak, plan, opinions) * prices.advance_ticks.value()
+
+  if plan is :ask(reader, if_liked, if_disliked) and reader < opinions.size {
+    cost_has_three_parts(prices, if_liked.value, opinions.with_item_at(reader, :liked))
+    cost_has_three_parts(prices, if_disliked.value, opinions.with_item_at(reader, :disliked))
+  }
+}
+
+// The cost that the planner makes least is the plan's expected hours, in another unit.
+pub proof fn cost_is_hours(prices: Prices, plan: Plan) {
+  claim prices.in_hours(prices.cost(plan, prices.desk.no_opinions()))
+    .is_exactly(expected.total_hours(prices.desk, plan))
+
+  desk = prices.desk
+  start = desk.no_opinions()
+  lost = prices.decided(:reject, :strong, plan, start)
+  lost_share = expected.share(desk, :strong).times(expected.odds(desk, plan, :reject, :strong))
+  books_are_share(prices, :strong, ways_to(:reject, plan, desk.readers, :strong, start))
+  spending(prices, lost, lost_share, prices.lose_ticks, desk.lose_hours)
+
+  advanced = prices.decided(:advance, :weak, plan, start)
+  advanced_share = expected.share(desk, :weak).times(expected.odds(desk, plan, :advance, :weak))
+  books_are_share(prices, :weak, ways_to(:advance, plan, desk.readers, :weak, start))
+  spending(prices, advanced, advanced_share, prices.advance_ticks, desk.advance_hours)
+
+  reading_is_hours(prices, plan, start)
+  cost_has_three_parts(prices, plan, start)
+  three_parts_add(
+    prices,
+    prices.cost_of_reading(plan, start),
+    lost * prices.lose_ticks.value(),
+    advanced * prices.advance_ticks.value(),
+    expected.reading_hours(desk, plan, start),
+    expected.losing_hours(desk, plan),
+    expected.advancing_hours(desk, plan),
+  )
+}
