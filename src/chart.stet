@@ -1,40 +1,20 @@
 // Writes the cheapest plan as a routing chart, with its odds and costs.
 import unicode
 import ./desk { Desk, Opinion }
+import ./forecast { Forecast }
 import ./fraction { Fraction }
 import ./plan { Plan, asks_each_once, with_opinion }
-import ./planner { cheapest }
-import ./prices { Prices }
 
 type Row = List<Text>
 
 pub fn report(desk: Desk) -> Text {
-  prices = Prices.new(desk)
-  best = cheapest(prices)
-  plan = best.plan.value
-  lost = plan.chance_to(:reject, desk, :strong)
-  advanced = plan.chance_to(:advance, desk, :weak)
-  odds: List<Row> = [
-    ["Chance of losing a strong book", lost.describe()],
-    ["Chance of advancing a weak one", advanced.describe()],
-  ]
-
-  total = prices.hours_each(best.cost)
-  losing = desk.strong_share.fraction.times(lost.fraction).times(desk.lose_hours)
-  advancing =
-    desk.strong_share.opposite().fraction.times(advanced.fraction).times(desk.advance_hours)
-  costs: List<Row> = [
-    ["Expected hours per manuscript", hours(total)],
-    ["  reading", hours(total.minus(losing).minus(advancing))],
-    ["  losing strong books", hours(losing)],
-    ["  advancing weak ones", hours(advancing)],
-  ]
-
+  forecast = Forecast.new(desk)
   [
     stakes(desk),
-    unicode.format_table(routes(desk, plan), []),
-    unicode.format_table(odds, []),
-    unicode.format_table(costs, [:left, :right]) + alternatives(prices, plan),
+    unicode.format_table(routes(desk, forecast.plan), []),
+    unicode.format_table(odds(forecast), []),
+    unicode.format_table(costs(forecast), [:left, :right]),
+    without_reading(forecast) + never_asked(forecast),
   ].join("\n")
 }
 
@@ -86,19 +66,34 @@ fn add_routes(
   }
 }
 
-// What the plan passes over: deciding unread, and any readers that it has no use for.
-fn alternatives(prices: Prices, plan: Plan) -> Text {
-  unread = prices.quote(prices.desk.no_opinions())
-  var text = "\nWith no reading, rejecting all costs {hours(prices.hours_each(unread.reject))} h "
-    + "and advancing all {hours(prices.hours_each(unread.advance))} h.\n"
+fn odds(forecast: Forecast) -> List<Row> {
+  [
+    ["Chance of losing a strong book", forecast.lost.describe()],
+    ["Chance of advancing a weak one", forecast.advanced.describe()],
+  ]
+}
 
+fn costs(forecast: Forecast) -> List<Row> {
+  [
+    ["Expected hours per manuscript", hours(forecast.total)],
+    ["  reading", hours(forecast.reading)],
+    ["  losing strong books", hours(forecast.losing)],
+    ["  advancing weak ones", hours(forecast.advancing)],
+  ]
+}
+
+fn without_reading(forecast: Forecast) -> Text {
+  "With no reading, rejecting all costs {hours(forecast.rejecting_all)} h "
+    + "and advancing all {hours(forecast.advancing_all)} h.\n"
+}
+
+fn never_asked(forecast: Forecast) -> Text {
   var idle = List<Text>()
-  for at, reader in prices.desk.readers {
-    if not ever_asks(plan, at) { idle.push(reader.name) }
+  for at, reader in forecast.desk.readers {
+    if not ever_asks(forecast.plan, at) { idle.push(reader.name) }
   }
 
-  if not idle.is_empty() { text.add("Never asked: {idle.join(", ")}\n") }
-  text
+  if idle.is_empty() { "" } else { "Never asked: {idle.join(", ")}\n" }
 }
 
 fn ever_asks(plan: Plan, wanted: Size) -> Bool {

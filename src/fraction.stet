@@ -38,23 +38,10 @@ fn ten_to(places: Size) -> Integer {
 }
 
 pub fn Fraction.times(self, other: Fraction) -> Fraction {
+  claim result.value() == @value().times(other.value())
+
   Fraction {
     numerator: @numerator.mul(other.numerator),
-    denominator: @denominator.mul(other.denominator),
-  }
-}
-
-pub fn Fraction.plus(self, other: Fraction) -> Fraction {
-  Fraction {
-    numerator: @numerator.mul(other.denominator).add(other.numerator.mul(@denominator)),
-    denominator: @denominator.mul(other.denominator),
-  }
-}
-
-// `other` mustn't be the larger.
-pub fn Fraction.minus(self, other: Fraction) -> Fraction {
-  Fraction {
-    numerator: @numerator.mul(other.denominator).sub(other.numerator.mul(@denominator)),
     denominator: @denominator.mul(other.denominator),
   }
 }

@@ -10,7 +10,7 @@ import ./desk { Desk, Kind, Opinion, unread_has_ways, ways }
 import ./exact { Ratio, over }
 import ./expected
 import ./fraction { Fraction, is_same_number, over_one_denominator }
-import ./plan { Decision, Plan, ways_to }
+import ./plan { Decision, Plan, ways_to, with_opinion }
 
 pub type Prices {
   pub readonly desk: Desk,
@@ -153,6 +153,17 @@ pub fn Prices.quote(self, opinions: [Opinion]) -> Quote {
     reject: strong.mul(@lose_ticks),
     readings: @reading_ticks.map(ticks => books.mul(ticks)),
   }
+}
+
+// What all of a plan's readings cost, for the books that have these opinions.
+pub fn Prices.price_reading(self, plan: Plan, opinions: [Opinion]) -> Integer {
+  require opinions.size == @desk.readers.size
+  claim result.value() == @cost_of_reading(plan, opinions)
+
+  :ask(reader, if_liked, if_disliked) = plan else return Integer.from_int(0)
+  @quote(opinions).readings[reader]
+    .add(@price_reading(if_liked.value, with_opinion(opinions, reader, :liked)))
+    .add(@price_reading(if_disliked.value, with_opinion(opinions, reader, :disliked)))
 }
 
 // A cost for the whole pile, as hours for each manuscript.
