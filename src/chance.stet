@@ -1,6 +1,7 @@
 // Probabilities, held exactly.
 import big { Integer }
 import ./fraction { Fraction }
+import ./notation { chance_in }
 
 pub data Chance { fraction: Fraction } where fraction.numerator.compare(fraction.denominator) <= 0
 
@@ -14,6 +15,10 @@ pub Chance is Shown, FromText {
 
   // Reads "85%", "0.85" or "17/20".
   fn read(text: Str) -> Chance? {
+    // Every chance is accepted, with exactly its value, and nothing else is.
+    claim (result is none) == (chance_in(text) is none)
+    claim if result is some(chance) { chance_in(text) == chance.fraction.value() }
+
     fraction = if text.strip_suffix("%") is some(percent) {
       (try Fraction.read(percent.trim_end())).times(ratio(1, 100))
     } else {

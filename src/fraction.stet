@@ -1,6 +1,7 @@
 // Exact numbers, as the desk types them and as the chart prints them.
-import big { Integer }
+import big { Integer, power }
 import ./exact { Ratio, over }
+import ./notation { all_digits, number_in }
 
 // A number that's 0 or more. It isn't kept in lowest terms, so `==` doesn't compare values.
 pub data Fraction { numerator: Integer, denominator: Integer }
@@ -15,6 +16,10 @@ pub Fraction is Shown, FromText {
 
   // Reads "3", "1.5", ".5" or "2/3".
   fn read(text: Str) -> Fraction? {
+    // Every number is accepted, with exactly its value, and nothing else is.
+    claim (result is none) == (number_in(text) is none)
+    claim if result is some(fraction) { number_in(text) == fraction.value() }
+
     if text.cut('/') is (top, some(bottom)) {
       denominator = try read_digits(bottom.trim())
       if denominator.is_zero() { return none }
@@ -23,16 +28,20 @@ pub Fraction is Shown, FromText {
 
     (whole, after_point) = text.cut('.')
     decimals = after_point else ""
+    proof notation.digits_join(whole, decimals)
     Fraction { numerator: try read_digits(whole + decimals), denominator: ten_to(decimals.size) }
   }
 }
 
 fn read_digits(text: Str) -> Integer? {
+  claim (result is not none) == (text.size > 0 and all_digits(text))
+  claim if result is some(number) { number.value() == value_of_digits(text, 10) }
+
   (try big.Nat.parse_decimal(text, max_digits: text.size)).to_integer()
 }
 
 fn ten_to(places: Size) -> Integer {
-  claim result.value() > 0
+  claim result.value() == power(10, places)
 
   Integer.from_int(10).pow(places)
 }
