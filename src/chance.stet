@@ -1,7 +1,7 @@
 // Probabilities, held exactly.
 import big { Integer }
 import ./fraction { Fraction }
-import ./notation { chance_in }
+import ./notation { chance_in, says, states_chance }
 
 pub data Chance { fraction: Fraction } where fraction.numerator.compare(fraction.denominator) <= 0
 
@@ -10,7 +10,16 @@ pub Chance is Shown, FromText {
 
   // The exact chance: a percentage if its digits end, and otherwise a fraction.
   fn text(self) -> Text {
-    if @percent().exact_decimal() is some(digits) { "{digits}%" } else { @fraction.lowest_terms() }
+    claim says(chance_in(result), @fraction.value()), not result.has(' ')
+
+    if @percent().exact_decimal() is some(digits) {
+      proof notation.number_is_chance(digits, @fraction.value())
+      return "{digits}%"
+    }
+
+    terms = @fraction.lowest_terms()
+    proof notation.number_is_chance(terms, @fraction.value())
+    terms
   }
 
   // Reads "85%", "0.85" or "17/20".
@@ -40,6 +49,8 @@ pub fn Chance.opposite(self) -> Chance {
 
 // Like `text`, but a fraction has a rounded percentage beside it.
 pub fn Chance.describe(self) -> Text {
+  claim states_chance(result, @fraction.value())
+
   if @percent().exact_decimal() is not none { return @text() }
   "{@text()} (about {@percent().rounded(2)}%)"
 }

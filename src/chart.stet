@@ -3,6 +3,7 @@ import unicode
 import ./desk { Desk, Opinion }
 import ./forecast { Forecast }
 import ./fraction { Fraction }
+import ./notation { states_hours }
 import ./plan { Plan, asks_each_once, with_opinion }
 
 type Row = List<Text>
@@ -103,5 +104,7 @@ fn ever_asks(plan: Plan, wanted: Size) -> Bool {
 
 // Two places are enough for an average, and a ~ marks one that's been rounded.
 fn hours(amount: Fraction) -> Text {
+  claim states_hours(result, amount.value())
+
   if amount.fits_in(2) { amount.rounded(2) } else { "~{amount.rounded(2)}" }
 }

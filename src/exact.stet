@@ -40,3 +40,8 @@ pub proof fn counts_compare(count_a: Int, count_b: Int, unit: Int, a: Ratio, b: 
   claim if count_a < count_b { a.is_below(b) }
   claim if count_a == count_b { a.is_exactly(b) }
 }
+
+pub proof fn factor_cancels(top: Int, bottom: Int, factor: Int, value: Ratio) {
+  require factor > 0, over(top * factor, bottom * factor).is_exactly(value)
+  claim over(top, bottom).is_exactly(value)
+}

@@ -1,7 +1,7 @@
 // Exact numbers, as the desk types them and as the chart prints them.
 import big { Integer, power }
 import ./exact { Ratio, over }
-import ./notation { all_digits, number_in }
+import ./notation { all_digits, decimal_in, fits, is_bare_number, is_rounded, number_in, says }
 
 // A number that's 0 or more. It isn't kept in lowest terms, so `==` doesn't compare values.
 pub data Fraction { numerator: Integer, denominator: Integer }
@@ -12,7 +12,11 @@ pub spec fn Fraction.value(self) -> Ratio { over(@numerator.value(), @denominato
 pub Fraction is Shown, FromText {
   misfit = "must be a number that's 0 or more, as in 2, 1.5 or 1/3"
 
-  fn text(self) -> Text { @exact_decimal() else @lowest_terms() }
+  fn text(self) -> Text {
+    claim says(number_in(result), @value())
+
+    @exact_decimal() else @lowest_terms()
+  }
 
   // Reads "3", "1.5", ".5" or "2/3".
   fn read(text: Str) -> Fraction? {
@@ -57,36 +61,65 @@ pub fn Fraction.times(self, other: Fraction) -> Fraction {
 
 // As in "2/3".
 pub fn Fraction.lowest_terms(self) -> Text {
+  claim says(number_in(result), @value()), is_bare_number(result)
+
   common = @numerator.magnitude.gcd(@denominator.magnitude).to_integer()
-  "{divide(@numerator, common)}/{divide(@denominator, common)}"
+  (top, bottom) = (divide(@numerator, common), divide(@denominator, common))
+
+  // The library doesn't prove its gcd.
+  if top.mul(common) != @numerator or bottom.mul(common) != @denominator {
+    panic("a common divisor divides both")
+  }
+
+  proof notation.slash_divides(top.value(), bottom.value())
+  "{top}/{bottom}"
 }
 
 // Every digit of the number, as in "0.125", or none if they never end.
 pub fn Fraction.exact_decimal(self) -> Text? {
+  claim if result is some(text) { says(number_in(text), @value()) and is_bare_number(text) }
+
   // Each place clears a 2 and a 5 from the denominator, which has fewer of either than it has bits.
   places = @denominator.magnitude.bit_length()
   if not @fits_in(places) { return none }
   digits = @rounded(places)
+  proof notation.spare_zeros_can_go(digits, @value())
   digits.trim_end_chars("0").trim_suffix(".")
 }
 
 // Whether this many decimal places hold the number exactly.
 pub fn Fraction.fits_in(self, places: Size) -> Bool {
+  claim result == fits(@value(), places)
+
   scaled = @numerator.mul(ten_to(places))
-  divide(scaled, @denominator).mul(@denominator) == scaled
+  divide(scaled, @denominator).mul(@denominator).compare(scaled) == 0
 }
 
 // The number to this many decimal places, with a half rounded up.
 pub fn Fraction.rounded(self, places: Size) -> Text {
   require places > 0
+  claim is_rounded(result, @value(), places)
+  claim says(decimal_in(result), @value()) == fits(@value(), places)
+  claim result.bytes.find('.') is some(point) and point > 0
 
   units = divide(@numerator.mul(ten_to(places)), @denominator)
   digits = units.decimal().pad_start(places + 1, '0')
   point = digits.size - places
+  proof {
+    notation.padding_keeps_value(units.value(), places + 1)
+    prove digits.bytes[..point] + digits.bytes[point..] == digits.bytes
+    notation.point_divides(digits.bytes[..point], digits.bytes[point..])
+  }
+
   "{digits[..point]}.{digits[point..]}"
 }
 
 fn divide(dividend: Integer, divisor: Integer) -> Integer {
+  claim if dividend.value() >= 0 and divisor.value() > 0 {
+    (result.value() * divisor.value() == dividend.value())
+      == (dividend.value() % divisor.value() == 0)
+  }
+
   dividend.div_rounded(divisor, :half_up) else panic("a denominator is never 0")
 }
 
