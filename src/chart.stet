@@ -1,9 +1,12 @@
 // Writes the cheapest plan as a routing chart, with its odds and costs.
 import unicode
+import ./chance { Chance }
 import ./desk { Desk, Opinion }
+import ./expected
 import ./forecast { Forecast }
 import ./fraction { Fraction }
-import ./notation { states_hours }
+import ./notation { states_chance, states_hours }
+import ./outline
 import ./plan { Plan, asks_each_once, with_opinion }
 
 type Row = List<Text>
@@ -26,9 +29,18 @@ fn stakes(desk: Desk) -> Text {
 
 fn routes(desk: Desk, plan: Plan) -> List<Row> {
   proved require asks_each_once(plan, desk.no_opinions())
+  claim result.size >= 2
+  claim outline.shows(
+    result[1..result.size - 1],
+    desk,
+    outline.lines(desk, plan, desk.no_opinions(), "", ""),
+  )
+  claim result[result.size - 1] is [_, strong, weak]
+    and states_chance(strong, expected.certainty(desk, :strong))
+    and states_chance(weak, expected.certainty(desk, :weak))
 
   var rows: List<Row> = [["Route", "Of strong books", "Of weak books"]]
-  add_routes(edit rows, desk, plan, desk.no_opinions(), "", "")
+  rows += steps(desk, plan, desk.no_opinions(), "", "")
   rows.push([
     "All endings",
     plan.chance_to_end(desk, :strong).describe(),
@@ -37,37 +49,38 @@ fn routes(desk: Desk, plan: Plan) -> List<Row> {
   rows
 }
 
-// Adds a row that begins with `lead`, and then the rows of its branches, which begin with `indent`.
-fn add_routes(
-  edit rows: List<Row>,
-  desk: Desk,
-  plan: Plan,
-  opinions: [Opinion],
-  lead: Str,
-  indent: Str,
-) {
+// A row that begins with `lead`, and then the rows of its branches, which begin with `indent`.
+fn steps(desk: Desk, plan: Plan, opinions: [Opinion], lead: Str, indent: Str) -> List<Row> {
+  claim outline.shows(result, desk, outline.lines(desk, plan, opinions, lead, indent))
+
   match plan {
-    :decide(decision) => rows.push([
-      "{lead}{decision.name.upper_ascii()}",
-      desk.chance_of(:strong, opinions).describe(),
-      desk.chance_of(:weak, opinions).describe(),
-    ])
+    :decide(decision) => [
+      [
+        lead + if decision == :advance { "ADVANCE" } else { "REJECT" },
+        desk.chance_of(:strong, opinions).describe(),
+        desk.chance_of(:weak, opinions).describe(),
+      ],
+    ]
     :ask(reader, if_liked, if_disliked) => {
       name = desk.readers[reader].name
-      rows.push(["{lead}{name} reads"])
+      var rows: List<Row> = [["{lead}{name} reads"]]
 
       liked = with_opinion(opinions, reader, :liked)
       liked_lead = "{indent}├─ {name} likes it: "
-      add_routes(edit rows, desk, if_liked.value, liked, liked_lead, "{indent}│  ")
+      rows += steps(desk, if_liked.value, liked, liked_lead, "{indent}│  ")
 
       disliked = with_opinion(opinions, reader, :disliked)
       disliked_lead = "{indent}└─ {name} doesn't: "
-      add_routes(edit rows, desk, if_disliked.value, disliked, disliked_lead, "{indent}   ")
+      rows + steps(desk, if_disliked.value, disliked, disliked_lead, "{indent}   ")
     }
   }
 }
 
 fn odds(forecast: Forecast) -> List<Row> {
+  claim result is [lost, advanced]
+    and gives_chance(lost, "Chance of losing a strong book", forecast.lost)
+    and gives_chance(advanced, "Chance of advancing a weak one", forecast.advanced)
+
   [
     ["Chance of losing a strong book", forecast.lost.describe()],
     ["Chance of advancing a weak one", forecast.advanced.describe()],
@@ -75,12 +88,26 @@ fn odds(forecast: Forecast) -> List<Row> {
 }
 
 fn costs(forecast: Forecast) -> List<Row> {
+  claim result is [total, reading, losing, advancing]
+    and gives_hours(total, "Expected hours per manuscript", forecast.total)
+    and gives_hours(reading, "  reading", forecast.reading)
+    and gives_hours(losing, "  losing strong books", forecast.losing)
+    and gives_hours(advancing, "  advancing weak ones", forecast.advancing)
+
   [
     ["Expected hours per manuscript", hours(forecast.total)],
     ["  reading", hours(forecast.reading)],
     ["  losing strong books", hours(forecast.losing)],
     ["  advancing weak ones", hours(forecast.advancing)],
   ]
+}
+
+spec fn gives_chance(row: Row, label: [u8], chance: Chance) -> Bool {
+  row.size == 2 and row[0] == label and states_chance(row[1], chance.fraction.value())
+}
+
+spec fn gives_hours(row: Row, label: [u8], amount: Fraction) -> Bool {
+  row.size == 2 and row[0] == label and states_hours(row[1], amount.value())
 }
 
 fn without_reading(forecast: Forecast) -> Text {

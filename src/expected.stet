@@ -45,6 +45,11 @@ pub spec fn as_chance(desk: Desk, kind: Kind, count: Int) -> Ratio {
   over(count, ways(desk.readers, kind, desk.no_opinions()))
 }
 
+// Exactly one: all the ways, out of all the ways.
+pub spec fn certainty(desk: Desk, kind: Kind) -> Ratio {
+  as_chance(desk, kind, ways(desk.readers, kind, desk.no_opinions()))
+}
+
 // The share of submissions that are of this kind.
 pub spec fn share(desk: Desk, kind: Kind) -> Ratio {
   strong = desk.strong_share.fraction.value()
