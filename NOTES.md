@@ -21,8 +21,9 @@
   may seem to miss their total by 0.01. The plan is chosen before any rounding.
 - A chance with no % is a share of one, so `1` is 100% and `85` is refused.
 - Hours may be 0, a reader may prefer weak books, and the list may have no readers at all.
-- Names that differ only in case, spacing or how an accent was typed are the same reader, and the
-  list is refused. So is a name that's blank or has a control character.
+- Names that differ only in case, spacing, invisible characters or how an accent was typed are the
+  same reader, and the list is refused. Turkish i, İ, ı and I count as one letter. A name that's
+  blank, invisible or has a control character is refused too.
 - The list is UTF-8, separated by commas, semicolons, tabs or bars. Its columns may come in any order
   and case, with _ for a space. Other columns and blank rows are ignored. A decimal comma is refused.
 - The output ends with what deciding unread would cost, and with any readers who are never asked.

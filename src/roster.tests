@@ -28,6 +28,24 @@ test "nobody is listed twice, however the name is typed" {
   expect read_readers("{header}Zoë Ng,1,90%,10%\n{name},2,80%,20%") fails Problem { line: 3, .. }
 }
 
+test "a character that can't be seen doesn't make a second reader, or a name" {
+  unseen = each("\u{200b}", "\u{200d}", "\u{2060}", "\u{feff}", "\u{ad}")
+  name = each("Zoë{unseen}", "{unseen}Zoë", "Zoe{unseen}\u{308}", "Zoë {unseen}")
+  expect summarize("{header}Zoë,1,90%,10%\n{name},2,80%,20%") == ["line 3: {name} is listed twice"]
+  expect summarize("{header}{unseen},1,90%,10%") == ["line 2: the reader has no name"]
+}
+
+test "nor does a space that's left out, or a Turkish capital" {
+  (first, second) = each(("J. R. Ng", "J.R. Ng"), ("Işık", "IŞIK"), ("ipek", "İPEK"))
+  expect summarize("{header}{first},1,90%,10%\n{second},2,80%,20%")
+    == ["line 3: {second} is listed twice"]
+}
+
+test "names that differ by a letter or an accent are different readers" {
+  (first, second) = each(("Ana", "Anna"), ("Rene", "René"), ("Ana B", "Ana C"))
+  expect read_readers("{header}{first},1,90%,10%\n{second},2,80%,20%").size == 2
+}
+
 test "a mistake is reported with its line" {
   expect summarize(each("", "Ana,1,90%,10%", "name,hours,likes strong"))
     == ["line 1: the first row must name the columns: name, hours, likes strong, likes weak"]
