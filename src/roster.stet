@@ -6,39 +6,94 @@ import ./desk { Reader, max_readers }
 import ./fraction { Fraction }
 
 const columns: List<Text> = ["name", "hours", "likes strong", "likes weak"]
+const separators: List<csv.Separator> = [',', ';', '\t', '|']
 
 pub data Problem { line: Int, message: Text }
+
+data Row { line: Int, cells: List<Text> }
+
+// One reader, as typed.
+data Entry { line: Int, name: Text, hours: Text, likes_strong: Text, likes_weak: Text }
 
 pub fn read_readers(text: Str) -> List<Reader> {
   claim if succeeds { result.size <= max_readers and are_different_people(result) }
 
-  read_rows(text) catch csv.ParseError(e) {
-    fail Problem { line: e.line, message: "{e.kind.message()}" }
+  readers_in(read_entries(text))
+}
+
+fn read_entries(text: Str) -> List<Entry> {
+  // If no separator gives a header, the likeliest one will give the most useful complaint.
+  separator = separators.first_where(it => has_header(text, it)) else csv.guess_separator(text)
+  var input = csv.reader(text, separator)
+  header = read_header(edit input)
+  var entries = List<Entry>()
+  while next_row(edit input) is some(row) {
+    if row.cells.size != header.width {
+      fail problem(row.line, "a row has a different number of cells than the header")
+    }
+
+    cells = header.positions.map(at => unicode.trim(row.cells[at]))
+    entries.push(Entry {
+      line: row.line,
+      name: cells[0],
+      hours: cells[1],
+      likes_strong: cells[2],
+      likes_weak: cells[3],
+    })
+  }
+
+  entries
+}
+
+// `positions` says where each of `columns` is.
+data Header { width: Size, positions: List<Int> }
+
+fn read_header(edit input: csv.Reader) -> Header {
+  row = next_row(edit input) else Row { line: 1, cells: [] }
+  names = row.cells.map(name => name.trim().lower_ascii().replace("_", " "))
+  positions = columns.filter_map(column => names.find(column))
+  if positions.size < columns.size {
+    fail problem(row.line, "the first row must name the columns: {columns.join(", ")}")
+  }
+
+  if names.count(name => columns.has(name)) > columns.size {
+    fail problem(row.line, "two columns have the same name")
+  }
+
+  Header { width: names.size, positions }
+}
+
+fn has_header(text: Str, separator: csv.Separator) -> Bool {
+  var input = csv.reader(text, separator)
+  _ = read_header(edit input) catch _ { return false }
+  true
+}
+
+// Skips blank rows. A spreadsheet saves a row that was cleared as a line of commas.
+fn next_row(edit input: csv.Reader) -> Row? {
+  loop {
+    has_row = input.next() catch e { fail problem(e.line, "{e.kind.message()}") }
+    if not has_row { return none }
+    if input.row.any(cell => not cell.is_blank()) {
+      return Row { line: input.line, cells: input.row }
+    }
   }
 }
 
-fn read_rows(text: Str) -> List<Reader> {
-  var rows = csv.named_reader(text, csv.guess_separator(text))
-  rows.rename_columns(name => name.trim().lower_ascii().replace("_", " "))
-  if not columns.all(column => rows.names.has(column)) {
-    fail problem(rows, "the first row must name the columns: {columns.join(", ")}")
-  }
-
+fn readers_in(entries: [Entry]) -> List<Reader> {
   var readers = List<Reader>()
-  while rows.next() {
+  for entry in entries {
     invariant are_different_people(readers)
 
-    // A spreadsheet saves a row that was cleared as a line of commas.
-    if rows.row.all(cell => cell.is_blank()) { continue }
     if readers.size >= max_readers {
-      fail problem(rows, "there can be at most {max_readers} readers")
+      fail problem(entry.line, "there can be at most {max_readers} readers")
     }
 
-    reader = read_reader(rows)
+    reader = read_reader(entry)
 
     // Someone who was listed twice could be asked to read twice.
     if readers.any(earlier => identity(earlier.name) == identity(reader.name)) {
-      fail problem(rows, "{reader.name} is listed twice")
+      fail problem(entry.line, "{reader.name} is listed twice")
     }
 
     readers.push(reader)
@@ -47,18 +102,20 @@ fn read_rows(text: Str) -> List<Reader> {
   readers
 }
 
-fn read_reader(rows: csv.Reader) -> Reader {
-  name = with_single_spaces(cell(rows, "name"))
-  if identity(name).is_empty() { fail problem(rows, "the reader has no name") }
+fn read_reader(entry: Entry) -> Reader {
+  name = with_single_spaces(entry.name)
+  if identity(name).is_empty() { fail problem(entry.line, "the reader has no name") }
   if name.char_list().any(char => char.is_unsafe_to_print()) {
-    fail problem(rows, "the name has a control character in it")
+    fail problem(entry.line, "the name has a control character in it")
   }
 
   Reader {
     name,
-    hours: Fraction.read(cell(rows, "hours")) else fail problem(rows, "hours {Fraction.misfit}"),
-    likes_strong: read_chance(rows, "likes strong"),
-    likes_weak: read_chance(rows, "likes weak"),
+    hours: Fraction.read(entry.hours) else fail problem(entry.line, "hours {Fraction.misfit}"),
+    likes_strong: Chance.read(entry.likes_strong)
+      else fail problem(entry.line, "likes strong {Chance.misfit}"),
+    likes_weak: Chance.read(entry.likes_weak)
+      else fail problem(entry.line, "likes weak {Chance.misfit}"),
   }
 }
 
@@ -89,12 +146,4 @@ fn with_single_spaces(name: Str) -> Text {
   spaced.words().list().join(" ")
 }
 
-fn read_chance(rows: csv.Reader, column: Str) -> Chance {
-  Chance.read(cell(rows, column)) else fail problem(rows, "{column} {Chance.misfit}")
-}
-
-fn cell(rows: csv.Reader, column: Str) -> Str {
-  unicode.trim(rows.get(column) else panic("the header has every column"))
-}
-
-fn problem(rows: csv.Reader, take message: Text) -> Problem { Problem { line: rows.line, message } }
+fn problem(line: Int, take message: Text) -> Problem { Problem { line, message } }

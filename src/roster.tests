@@ -17,6 +17,41 @@ test "a spreadsheet's export is read as it comes" {
   expect summarize(text) == ["Zoë Ng|2|90%|30%"]
 }
 
+test "the columns may come in any order, with any separator" {
+  var left: List<(Text, Text)> = [
+    ("name", "Ana"),
+    ("hours", "1.5"),
+    ("likes strong", "14/19"),
+    ("likes weak", "7/29"),
+    ("notes", "1/2"),
+  ]
+  var order = List<(Text, Text)>()
+  while not left.is_empty() { order.push(left.remove(each(0..left.size))) }
+
+  separator = each(",", ";", "\t", "|")
+  text = order.map(it => it.0).join(separator) + "\n" + order.map(it => it.1).join(separator)
+  expect summarize(text) == ["Ana|1.5|14/19|7/29"]
+}
+
+test "a blank row is ignored, wherever it is and however many cells it has" {
+  var lines: List<Text> = [header.trim(), "Ana,1,90%,10%", "Ben,2,80%,20%"]
+  lines.insert(each(0..4), each("", "  ", "\u{a0}", ",", ",,,", " , ,,,,"))
+  expect summarize(lines.join("\n").replace(",", each(",", ";", "\t", "|")))
+    == ["Ana|1|90%|10%", "Ben|2|80%|20%"]
+}
+
+test "other columns may share a name, but one that's read may not" {
+  expect summarize("notes,Notes,notes,{header}a,b,c,Ana,1,90%,10%") == ["Ana|1|90%|10%"]
+  expect summarize("Hours,{header}2,Ana,1,90%,10%") == ["line 1: two columns have the same name"]
+}
+
+test "a decimal comma is refused, and never shifts the cells" {
+  expect summarize("{header}Ana,1,1,0,3")
+    == ["line 2: a row has a different number of cells than the header"]
+  expect summarize("{header.replace(",", ";")}Ana;1,5;90%;10%")
+    == ["line 2: hours must be a number that's 0 or more, as in 2, 1.5 or 1/3"]
+}
+
 test "there may be eight readers, and no more" {
   eight = header + List.filled_by(8, i => "R{i},1,90%,10%\n").join("")
   expect read_readers(eight).size == 8
