@@ -5,6 +5,7 @@ import system
 import ./chance { Chance }
 import ./chart
 import ./desk { Desk }
+import ./exact { over }
 import ./fraction { Fraction }
 import ./roster
 
@@ -32,6 +33,23 @@ const assumed_share =
   "No --strong was given, so this assumes that half of submissions are strong.\n"
 
 fn main() -> u8 {
+  // The chart is for the readers who were read, and each option is in its right place.
+  claim before chart.report(desk) {
+    last roster.read_readers returned readers and desk.readers == readers
+  }
+
+  claim before chart.report(desk) {
+    any cli.read<Options>(_, _, _, _, _) returned options {
+      desk.lose_hours == options.lose
+        and desk.advance_hours == options.advance
+        and if options.strong is some(share) {
+          desk.strong_share == share
+        } else {
+          desk.strong_share.fraction.value() == over(1, 2)
+        }
+    }
+  }
+
   options = cli.read<Options>("who-reads-next") catch e { return cli.report(e) }
   contents = io.reader_or_stdin(options.readers.path()).read_all() catch e {
     return complain(2, "{e}")

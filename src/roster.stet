@@ -4,6 +4,7 @@ import unicode
 import ./chance { Chance }
 import ./desk { Reader, max_readers }
 import ./fraction { Fraction }
+import ./notation { chance_in, number_in }
 
 const columns: List<Text> = ["name", "hours", "likes strong", "likes weak"]
 const separators: List<csv.Separator> = [',', ';', '\t', '|']
@@ -81,9 +82,12 @@ fn next_row(edit input: csv.Reader) -> Row? {
 }
 
 fn readers_in(entries: [Entry]) -> List<Reader> {
+  // No reader is dropped, added or moved, and each has exactly the numbers that were typed.
+  claim if succeeds { are_as_typed(result, entries) }
+
   var readers = List<Reader>()
-  for entry in entries {
-    invariant are_different_people(readers)
+  for at, entry in entries {
+    invariant are_different_people(readers), are_as_typed(readers, entries[..at])
 
     if readers.size >= max_readers {
       fail problem(entry.line, "there can be at most {max_readers} readers")
@@ -103,6 +107,8 @@ fn readers_in(entries: [Entry]) -> List<Reader> {
 }
 
 fn read_reader(entry: Entry) -> Reader {
+  claim if succeeds { is_as_typed(result, entry) }
+
   name = with_single_spaces(entry.name)
   if identity(name).is_empty() { fail problem(entry.line, "the reader has no name") }
   if name.char_list().any(char => char.is_unsafe_to_print()) {
@@ -117,6 +123,17 @@ fn read_reader(entry: Entry) -> Reader {
     likes_weak: Chance.read(entry.likes_weak)
       else fail problem(entry.line, "likes weak {Chance.misfit}"),
   }
+}
+
+spec fn are_as_typed(readers: [Reader], entries: [Entry]) -> Bool {
+  readers.size == entries.size
+    and every i in 0..readers.size { is_as_typed(readers[i], entries[i]) }
+}
+
+spec fn is_as_typed(reader: Reader, entry: Entry) -> Bool {
+  number_in(entry.hours) == reader.hours.value()
+    and chance_in(entry.likes_strong) == reader.likes_strong.fraction.value()
+    and chance_in(entry.likes_weak) == reader.likes_weak.fraction.value()
 }
 
 spec fn are_different_people(readers: [Reader]) -> Bool {

@@ -9,3 +9,11 @@ grep -qx 'Expected hours per manuscript  7.36' out
 
 "$PROGRAM" --help > out
 grep -q 'name,hours,likes strong,likes weak' out
+
+# A chart that can't be written exits with 3.
+if [ -w /dev/full ]; then
+  code=0
+  "$PROGRAM" two.csv --lose 200 --advance 20 > /dev/full 2> errors || code=$?
+  test "$code" = 3
+  grep -q 'the chart is incomplete' errors
+fi
