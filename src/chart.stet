@@ -12,6 +12,11 @@ import ./plan { Plan, asks_each_once, with_opinion }
 type Row = List<Text>
 
 pub fn report(desk: Desk) -> Text {
+  // Every desk gets a chart. The recursion is one call deep for each reader, and `lowest_terms`
+  // only panics if the library's gcd is wrong.
+  claim terminates
+  claim never panics except ["deep recursion", Fraction.lowest_terms]
+
   forecast = Forecast.new(desk)
   [
     stakes(desk),
@@ -51,6 +56,7 @@ fn routes(desk: Desk, plan: Plan) -> List<Row> {
 
 // A row that begins with `lead`, and then the rows of its branches, which begin with `indent`.
 fn steps(desk: Desk, plan: Plan, opinions: [Opinion], lead: Str, indent: Str) -> List<Row> {
+  proved require opinions.size == desk.readers.size, asks_each_once(plan, opinions)
   claim outline.shows(result, desk, outline.lines(desk, plan, opinions, lead, indent))
 
   match plan {

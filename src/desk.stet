@@ -78,6 +78,8 @@ pub fn Desk.chance_of(self, kind: Kind, opinions: [Opinion]) -> Chance {
   claim result.fraction.denominator.value() == ways(@readers, kind, @no_opinions())
 
   numerator = @count_ways(kind, opinions)
+  proof unread_has_ways(@readers, kind, @no_opinions())
+  proof unread_has_most_ways(@readers, kind, @no_opinions(), opinions)
   Chance { fraction: Fraction { numerator, denominator: @count_ways(kind, @no_opinions()) } }
 }
 
@@ -101,5 +103,15 @@ pub proof fn unread_has_ways(readers: [Reader], kind: Kind, opinions: [Opinion])
 
   if readers.size == opinions.size and readers.size > 0 {
     unread_has_ways(readers[..readers.size - 1], kind, opinions[..readers.size - 1])
+  }
+}
+
+proof fn unread_has_most_ways(readers: [Reader], kind: Kind, start: [Opinion], later: [Opinion]) {
+  require start.size == later.size, every opinion in start { opinion == :unread }
+  claim ways(readers, kind, later) <= ways(readers, kind, start)
+
+  last = readers.size - 1
+  if readers.size == start.size and last >= 0 {
+    unread_has_most_ways(readers[..last], kind, start[..last], later[..last])
   }
 }

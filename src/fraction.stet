@@ -9,6 +9,13 @@ pub data Fraction { numerator: Integer, denominator: Integer }
 
 pub spec fn Fraction.value(self) -> Ratio { over(@numerator.value(), @denominator.value()) }
 
+// The library claims nothing about `sign`.
+pub proof fn sign_follows_value(number: Integer) {
+  claim if number.value() >= 0 { number.sign() >= 0 }
+
+  number.magnitude.equals_by_value(big.Nat.zero())
+}
+
 pub Fraction is Shown, FromText {
   misfit = "must be a number that's 0 or more, as in 2, 1.5 or 1/3"
 
@@ -115,7 +122,8 @@ pub fn Fraction.rounded(self, places: Size) -> Text {
 }
 
 fn divide(dividend: Integer, divisor: Integer) -> Integer {
-  claim if dividend.value() >= 0 and divisor.value() > 0 {
+  require divisor.sign() > 0
+  claim if dividend.value() >= 0 {
     (result.value() * divisor.value() == dividend.value())
       == (dividend.value() % divisor.value() == 0)
   }

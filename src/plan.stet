@@ -1,8 +1,8 @@
 // A plan for one manuscript, and the odds of how it ends.
 import big { Integer }
 import ./chance { Chance }
-import ./desk { Desk, Kind, Opinion, Reader, reading_splits_ways, ways }
-import ./fraction { Fraction }
+import ./desk { Desk, Kind, Opinion, Reader, reading_splits_ways, unread_has_ways, ways }
+import ./fraction { Fraction, sign_follows_value }
 
 pub type Decision = advance | reject
 
@@ -63,6 +63,7 @@ fn Plan.count_ways_to(
   opinions: [Opinion],
 ) -> Integer {
   require opinions.size == desk.readers.size
+  proved require asks_each_once(self, opinions)
   claim result.value() == ways_to(decision, self, desk.readers, kind, opinions)
 
   match self {
@@ -88,6 +89,9 @@ pub fn Plan.chance_to(self, decision: Decision, desk: Desk, kind: Kind) -> Chanc
   claim result.fraction.denominator.value() == ways(desk.readers, kind, desk.no_opinions())
 
   numerator = @count_ways_to(decision, desk, kind, desk.no_opinions())
+  proof endings_add_to_one(self, desk.readers, kind, desk.no_opinions())
+  proof unread_has_ways(desk.readers, kind, desk.no_opinions())
+  proof sign_follows_value(numerator)
   Chance {
     fraction: Fraction { numerator, denominator: desk.count_ways(kind, desk.no_opinions()) },
   }

@@ -1,6 +1,6 @@
 // Finds the cheapest plan, by working backward through every set of opinions.
 import big { Integer }
-import ./desk { Opinion }
+import ./desk { Opinion, max_readers }
 import ./plan { Decision, Plan, asks_each_once, with_opinion }
 import ./prices { Prices }
 
@@ -39,6 +39,7 @@ pub fn cheapest(prices: Prices) -> Priced {
 fn solve(prices: Prices, opinions: [Opinion], edit solved: Solved) -> Priced {
   require opinions.size == prices.desk.readers.size
   proved require all_are_best(prices, solved)
+  decreases count_unread(opinions)
   claim all_are_best(prices, solved)
   claim is_best(prices, opinions, result)
 
@@ -59,6 +60,8 @@ fn solve(prices: Prices, opinions: [Opinion], edit solved: Solved) -> Priced {
     if opinion != :unread { continue }
     liked = solve(prices, with_opinion(opinions, reader, :liked), edit solved)
     disliked = solve(prices, with_opinion(opinions, reader, :disliked), edit solved)
+    proof asks_are_few(liked.plan.value, opinions.with_item_at(reader, :liked), max_readers)
+    proof asks_are_few(disliked.plan.value, opinions.with_item_at(reader, :disliked), max_readers)
     best = better(best, Priced {
       plan: Frozen.of(Plan.ask(reader, liked.plan, disliked.plan)),
       cost: quote.readings[reader].add(liked.cost).add(disliked.cost),
@@ -85,6 +88,19 @@ pub spec fn count_asks(plan: Plan) -> Int {
   match plan {
     :decide(_) => 0
     :ask(_, if_liked, if_disliked) => 1 + count_asks(if_liked.value) + count_asks(if_disliked.value)
+  }
+}
+
+spec fn count_unread(opinions: [Opinion]) -> Int { opinions.count(opinion => opinion == :unread) }
+
+// So `asks` can't overflow.
+proof fn asks_are_few(plan: Plan, opinions: [Opinion], depth: Int) {
+  require asks_each_once(plan, opinions), count_unread(opinions) <= depth <= max_readers
+  claim 0 <= count_asks(plan) < 1 << depth
+
+  if plan is :ask(reader, if_liked, if_disliked) {
+    asks_are_few(if_liked.value, opinions.with_item_at(reader, :liked), depth - 1)
+    asks_are_few(if_disliked.value, opinions.with_item_at(reader, :disliked), depth - 1)
   }
 }
 

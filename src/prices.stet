@@ -9,8 +9,8 @@ import big { Integer }
 import ./desk { Desk, Kind, Opinion, unread_has_ways, ways }
 import ./exact { Ratio, over }
 import ./expected
-import ./fraction { Fraction, is_same_number, over_one_denominator }
-import ./plan { Decision, Plan, ways_to, with_opinion }
+import ./fraction { Fraction, is_same_number, over_one_denominator, sign_follows_value }
+import ./plan { Decision, Plan, asks_each_once, ways_to, with_opinion }
 
 pub type Prices {
   pub readonly desk: Desk,
@@ -29,6 +29,7 @@ pub type Prices {
   claim is_same_number(@lose_ticks, @ticks_per_hour, @desk.lose_hours)
   claim is_same_number(@advance_ticks, @ticks_per_hour, @desk.advance_hours)
   // The pile has exactly the desk's share of strong books.
+  claim @strong_copies.value() >= 0, @weak_copies.value() >= 0
   claim has_share(
     @strong_copies.value() * ways(@desk.readers, :strong, @desk.no_opinions()),
     @weak_copies.value() * ways(@desk.readers, :weak, @desk.no_opinions()),
@@ -80,6 +81,8 @@ pub fn Prices.new(take desk: Desk) -> Prices {
 
 // What it costs to follow a plan for the books that have these opinions.
 pub spec fn Prices.cost(self, plan: Plan, opinions: [Opinion]) -> Int {
+  claim result >= 0
+
   match plan {
     :decide(decision) => @cost_of_mistakes(decision, opinions)
     :ask(reader, if_liked, if_disliked) => {
@@ -93,6 +96,8 @@ pub spec fn Prices.cost(self, plan: Plan, opinions: [Opinion]) -> Int {
 
 // The part of that cost that's spent on reading.
 pub spec fn Prices.cost_of_reading(self, plan: Plan, opinions: [Opinion]) -> Int {
+  claim result >= 0
+
   :ask(reader, if_liked, if_disliked) = plan else return 0
   if reader >= opinions.size { return 0 }
   @cost_of_time(reader, opinions)
@@ -102,6 +107,9 @@ pub spec fn Prices.cost_of_reading(self, plan: Plan, opinions: [Opinion]) -> Int
 
 pub spec fn Prices.cost_of_mistakes(self, decision: Decision, opinions: [Opinion]) -> Int {
   opaque
+
+  claim result >= 0
+
   match decision {
     :advance => @books(:weak, opinions) * @advance_ticks.value()
     :reject => @books(:strong, opinions) * @lose_ticks.value()
@@ -110,6 +118,9 @@ pub spec fn Prices.cost_of_mistakes(self, decision: Decision, opinions: [Opinion
 
 pub spec fn Prices.cost_of_time(self, reader: Size, opinions: [Opinion]) -> Int {
   opaque
+
+  claim result >= 0
+
   if reader >= @reading_ticks.size { return 0 }
   (@books(:strong, opinions) + @books(:weak, opinions)) * @reading_ticks[reader].value()
 }
@@ -158,6 +169,7 @@ pub fn Prices.quote(self, opinions: [Opinion]) -> Quote {
 // What all of a plan's readings cost, for the books that have these opinions.
 pub fn Prices.price_reading(self, plan: Plan, opinions: [Opinion]) -> Integer {
   require opinions.size == @desk.readers.size
+  proved require asks_each_once(plan, opinions)
   claim result.value() == @cost_of_reading(plan, opinions)
 
   :ask(reader, if_liked, if_disliked) = plan else return Integer.from_int(0)
@@ -168,10 +180,12 @@ pub fn Prices.price_reading(self, plan: Plan, opinions: [Opinion]) -> Integer {
 
 // A cost for the whole pile, as hours for each manuscript.
 pub fn Prices.hours_each(self, cost: Integer) -> Fraction {
+  proved require cost.value() >= 0
   claim result.value() == @in_hours(cost.value())
 
   start = @desk.no_opinions()
   books = @count_books(:strong, start).add(@count_books(:weak, start))
+  proof sign_follows_value(cost)
   Fraction { numerator: cost, denominator: books.mul(@ticks_per_hour) }
 }
 
