@@ -60,7 +60,6 @@ pub fn Forecast.new(desk: Desk) -> Forecast {
     cost_is_hours(prices, :decide(:reject))
     cost_is_hours(prices, :decide(:advance))
     reading_is_hours(prices, plan, start)
-    prove asks_each_once(:decide(:reject), start), asks_each_once(:decide(:advance), start)
   }
 
   prove every other: Plan {

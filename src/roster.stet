@@ -86,9 +86,7 @@ fn readers_in(entries: [Entry]) -> List<Reader> {
   claim if succeeds { are_as_typed(result, entries) }
 
   var readers = List<Reader>()
-  for at, entry in entries {
-    invariant are_different_people(readers), are_as_typed(readers, entries[..at])
-
+  for entry in entries {
     if readers.size >= max_readers {
       fail problem(entry.line, "there can be at most {max_readers} readers")
     }

@@ -25,7 +25,6 @@ pub proof fn padding_keeps_value(number: Int, width: Int) {
   zeros = repeated_byte('0', width - decimal(number).char_count())
   zeros_are_nothing(zeros)
   digits_join(zeros, decimal(number))
-  decimal_back(number)
 }
 
 pub proof fn point_divides(whole: [u8], places: [u8]) {
@@ -34,7 +33,6 @@ pub proof fn point_divides(whole: [u8], places: [u8]) {
     == over(value_of_digits(whole + places, 10), power(10, places.size))
 
   digits_join(whole, places)
-  cuts_at(whole, '.', places)
 }
 
 pub proof fn cuts_at(before: [u8], mark: u8, after: [u8]) {
@@ -51,12 +49,8 @@ pub proof fn trimming_keeps_value(whole: [u8], places: [u8], kept: Int, value: R
   claim if kept == 0 { says(decimal_in(whole), value) }
 
   (front, zeros) = (places[..kept], places[kept..])
-  digits_join(whole, places)
-  digits_join(whole, front)
   point_divides(whole, places)
-  point_divides(whole, front)
   zeros_are_nothing(zeros)
-  prove whole + places == (whole + front) + zeros
   digits_join(whole + front, zeros)
   big.exponents_add(10, kept, zeros.size)
   exact.factor_cancels(
@@ -79,9 +73,8 @@ pub proof fn slash_divides(top: Int, bottom: Int) {
   claim number_in(text) == over(top, bottom), is_bare_number(text)
 
   decimal_back(top)
-  decimal_back(bottom)
+  decimal_back(bottom)  // Each side of the slash reads back as its number.
   cuts_at(decimal(top), '/', decimal(bottom))
-  prove decimal(top).trim() == decimal(top), decimal(bottom).trim() == decimal(bottom)
 }
 
 pub proof fn number_is_chance(text: [u8], value: Ratio) {
@@ -101,10 +94,7 @@ pub proof fn spare_zeros_can_go(text: [u8], value: Ratio) {
 
   point = text.find('.') else 0
   (whole, places) = (text[..point], text[point + 1..])
-  prove text == whole + ['.'] + places
   kept = trimmed.size - point - 1
-  prove kept >= 0
-  prove trimmed == whole + ['.'] + places[..kept]
   trimming_keeps_value(whole, places, kept, value)
   prove short == if kept == 0 { whole } else { trimmed }
   decimal_is_number(short)

@@ -80,6 +80,8 @@ proof fn three_parts_add(prices: Prices, x: Int, y: Int, z: Int, a: Ratio, b: Ra
   claim prices.in_hours(x + y + z).is_exactly(a.plus(b).plus(c))
 
   exact.counts_add(x, y, prices.one_hour_each(), a, b)
+
+  // The third part is added to the sum of the first two.
   exact.counts_add(x + y, z, prices.one_hour_each(), a.plus(b), c)
 }
 
