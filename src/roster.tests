@@ -96,6 +96,15 @@ test "a mistake is reported with its line" {
   expect read_readers("{header}Ana,1,90%") fails Problem { line: 2, .. }
 }
 
+test "a row that isn't CSV refuses the list, and doesn't just end it" {
+  row = each("\"Ben,2,80%,20%", "B\"en,2,80%,20%", "\"Ben\"x,2,80%,20%", "Ben,2\r,80%,20%")
+  expect read_readers("{header}Ana,1,90%,10%\n{row}\nCy,3,70%,30%") fails Problem { line: 3, .. }
+}
+
+test "a number may have a no-break space around it" {
+  expect summarize("{header}Ana,\u{a0}1,90%\u{a0},10%") == ["Ana|1|90%|10%"]
+}
+
 test "a damaged file is read or refused, and never panics" (position: u16, new_byte: u8?) {
   var input = copy "{header}Ana,0.5,90%,0.3\n\"Ben\",1/3,2/3,0\n".bytes
   at = Int(position) % input.size
