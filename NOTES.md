@@ -12,6 +12,7 @@
 4. Another reading is requested only when it lowers the total expected cost, even if it's free.
 5. The chances of all endings add to exactly one, for strong and for weak submissions alike.
 6. The odds of losing a good book or advancing a weak one are exact, and are those of the chart.
+7. The expected hours that are shown, and each of their parts, are those of the chart.
 
 ## Other rules
 - Of equally cheap plans, the one with the fewest readings in its chart wins. After that a tie goes

@@ -46,18 +46,42 @@ It exits with 1 for a mistake in the list of readers, 2 for a wrong option or a 
 read, and 3 if the chart couldn't be written.
 
 ## What's proved
-For any desk, of the plan that the chart is drawn from:
-- Nobody reads the same manuscript twice, and every route ends in a decision.
-- No plan that asks each reader at most once has a lower expected cost.
-- Every reading lowers that cost: any plan with fewer readings in its chart costs strictly more.
-- The chances of all endings add to exactly one, for strong and for weak submissions.
-- The chance of an ending is the exact product of its verdicts' chances, and the odds of losing a
-  strong book or advancing a weak one are the exact sums of those endings.
+**What's typed**
+- Hours and chances are read as exactly the numbers that were written. Every number in the forms
+  above is accepted, and a chance over 100% is refused.
+- Once the file has been split into cells, no reader is dropped, added or moved, and each has the
+  numbers in their own row. `--lose`, `--advance` and `--strong` each go to their own place.
+- An accepted list has at most eight readers, and no two whose names count as the same.
 
-These are about runs that finish. That a run does finish, without a panic, is only tested.
+**The plan,** for any desk
+- Nobody reads the same manuscript twice, and every route ends in a decision.
+- No plan that asks each reader at most once takes fewer expected hours, so it's never worse than
+  deciding unread.
+- Every reading lowers those hours: any plan with fewer readings in its chart takes strictly more.
+- At every step, a tie goes to fewer readings, then to advancing or to the reader who's listed first.
+- The chances of all endings add to exactly one, for strong and for weak submissions.
+
+**What's printed,** as far as the cells of the three tables
+- The routes show each step of that plan once. Beside each ending is the exact product of its
+  verdicts' chances.
+- The odds of losing a strong book or advancing a weak one are the exact sums of those endings.
+- The expected hours are that plan's, and so is each of their three parts. They're rounded to two
+  places, halves up, with a ~ if and only if that changed them.
+
+Working out the chart for a desk always finishes, and doesn't panic, given enough memory and stack.
+This all has one condition: the library's greatest common divisor isn't proved, so each time that a
+fraction is reduced, the program checks that it divides, and would panic sooner than print it wrong.
+
+The proofs take as given what a written number means (`src/notation.stet`), what chances and expected
+hours are (`ways` in `src/desk.stet`, and `src/expected.stet`), and what the routes have to show
+(`src/outline.stet`).
 
 ## What's only tested
-- Reading the file and the options, which includes refusing a reader who's listed twice.
-- Drawing the chart, printing numbers, and turning the plan's cost into the hours that are shown.
-  On generated desks of three readers, a test follows the printed chart, checks its odds and its
-  expected hours, and compares its cost with that of all 16,430 possible plans.
+- Reading the file and the command line, finding the rows and columns, accepting a valid list, and
+  which spellings of a name count as the same. So is that none of this panics.
+- Laying the tables out under their headings, the sentences above and below them, and writing it all
+  out. So is the choice between a percentage and a fraction in lowest terms.
+
+`src/model.tests` types in desks of up to eight readers, with parts of an hour, rates from counts and
+many ties. It follows the printed chart, and checks every line against arithmetic of its own. Up to
+three readers, it also compares the cost with that of every possible plan.
