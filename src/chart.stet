@@ -17,6 +17,12 @@ pub fn report(desk: Desk) -> Text {
   claim terminates
   claim never panics except ["deep recursion", Fraction.lowest_terms]
 
+  // The figures are for this desk, and the routes are those of the plan that they describe.
+  claim before Forecast.new(given) { given == desk }
+  claim before routes(given, plan) {
+    given == desk and last Forecast.new returned figures and plan == figures.plan
+  }
+
   forecast = Forecast.new(desk)
   [
     stakes(desk),

@@ -18,6 +18,9 @@ data Entry { line: Int, name: Text, hours: Text, likes_strong: Text, likes_weak:
 
 pub fn read_readers(text: Str) -> List<Reader> {
   claim if succeeds { result.size <= max_readers and are_different_people(result) }
+  claim if succeeds {
+    read_entries(text) returns entries and are_as_typed(result, entries)
+  }
 
   readers_in(read_entries(text))
 }
