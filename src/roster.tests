@@ -101,6 +101,16 @@ test "a row that isn't CSV refuses the list, and doesn't just end it" {
   expect read_readers("{header}Ana,1,90%,10%\n{row}\nCy,3,70%,30%") fails Problem { line: 3, .. }
 }
 
+test "two ditto marks don't hide the reader between them" {
+  text = "{header.trim()},notes\nAna,1,90%,30%,part time\nBen,2,80%,10%,\"\nCy,1,99%,1%,\"\n"
+  expect summarize(text) == ["line 3: a quote isn't closed until another reader's row"]
+}
+
+test "nor do stray quotes make one reader out of several" {
+  expect summarize("{header}\"Ana,1,90%,30%\nBen,2,80%,10%\nCy\",1,70%,30%")
+    == ["line 2: a quote isn't closed until another reader's row"]
+}
+
 test "a number may have a no-break space around it" {
   expect summarize("{header}Ana,\u{a0}1,90%\u{a0},10%") == ["Ana|1|90%|10%"]
 }
