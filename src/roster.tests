@@ -111,6 +111,29 @@ test "nor do stray quotes make one reader out of several" {
     == ["line 2: a quote isn't closed until another reader's row"]
 }
 
+test "wherever two quotes fall, the list is refused or has every reader" {
+  var rows: List<List<Text>> = [
+    columns,
+    ["Ana", "0.5", "90%", "30%"],
+    ["Ben", "2", "4/5", "0.1"],
+    ["Cy", "3", "99%", "1%"],
+  ]
+  notes_at = each(0, 2, 4)
+  for edit row in rows { row.insert(notes_at, "note") }
+
+  rows[each(0..4)][each(0..5)].insert(0, "\"")
+  rows[each(0..4)][each(0..5)].add("\"")
+  (separator, line_end) = each((",", "\n"), ("\t", "\r\n"))
+  readers = read_readers(rows.map(row => row.join(separator)).join(line_end)) catch _ { return }
+  expect readers.map(reader => reader.name) == ["Ana", "Ben", "Cy"]
+}
+
+test "a note or a name may still take several lines" {
+  note = each("part\ntime", "likes:\ncrime, romance, horror, verse", "last year:\n80%, 20%")
+  expect summarize("{header.trim()},notes\n\"Ana\nLi\",1,90%,30%,\"{note}\"\nBen,2,80%,10%,")
+    == ["Ana Li|1|90%|30%", "Ben|2|80%|10%"]
+}
+
 test "a number may have a no-break space around it" {
   expect summarize("{header}Ana,\u{a0}1,90%\u{a0},10%") == ["Ana|1|90%|10%"]
 }
