@@ -27,4 +27,6 @@
   blank, invisible or has a control character is refused too.
 - The list is UTF-8, separated by commas, semicolons, tabs or bars. Its columns may come in any order
   and case, with _ for a space. Other columns and blank rows are ignored. A decimal comma is refused.
+- A quoted cell may take several lines. But if it holds more than four cells' worth, of which two are
+  chances, the list is refused: stray quotes, such as ditto marks, have probably hidden a reader.
 - The output ends with what deciding unread would cost, and with any readers who are never asked.

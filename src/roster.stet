@@ -8,6 +8,7 @@ import ./notation { chance_in, number_in }
 
 const columns: List<Text> = ["name", "hours", "likes strong", "likes weak"]
 const separators: List<csv.Separator> = [',', ';', '\t', '|']
+const cell_ends = ascii_set_where(byte => byte == '\n' or separators.any(it => it == byte))
 
 pub data Problem { line: Int, message: Text }
 
@@ -78,10 +79,23 @@ fn next_row(edit input: csv.Reader) -> Row? {
   loop {
     has_row = input.next() catch e { fail problem(e.line, "{e.kind.message()}") }
     if not has_row { return none }
+    if input.row.any(cell => hides_a_reader(cell)) {
+      fail problem(input.line, "a quote isn't closed until another reader's row")
+    }
+
     if input.row.any(cell => not cell.is_blank()) {
       return Row { line: input.line, cells: input.row }
     }
   }
+}
+
+// Two stray quotes, such as ditto marks, make one valid cell of all the rows between them. A note
+// may have several lines too, but not a row's worth of cells with both of a reader's chances.
+fn hides_a_reader(cell: Str) -> Bool {
+  if not cell.has('\n') { return false }
+  pieces = cell.split_in(cell_ends).list()
+  pieces.size > columns.size
+    and pieces.count(piece => Chance.read(unicode.trim(piece)) is not none) >= 2
 }
 
 fn readers_in(entries: [Entry]) -> List<Reader> {
