@@ -64,7 +64,7 @@ test "nobody is listed twice, however the name is typed" {
 }
 
 test "a character that can't be seen doesn't make a second reader, or a name" {
-  unseen = each("\u{200b}", "\u{200d}", "\u{2060}", "\u{feff}", "\u{ad}")
+  unseen = each("\u{200b}", "\u{200d}", "\u{2060}", "\u{feff}", "\u{ad}", "\u{2800}", "\u{fffa}")
   name = each("Zoë{unseen}", "{unseen}Zoë", "Zoe{unseen}\u{308}", "Zoë {unseen}")
   expect summarize("{header}Zoë,1,90%,10%\n{name},2,80%,20%") == ["line 3: {name} is listed twice"]
   expect summarize("{header}{unseen},1,90%,10%") == ["line 2: the reader has no name"]
@@ -72,6 +72,17 @@ test "a character that can't be seen doesn't make a second reader, or a name" {
 
 test "nor does a space that's left out, or a Turkish capital" {
   (first, second) = each(("J. R. Ng", "J.R. Ng"), ("Işık", "IŞIK"), ("ipek", "İPEK"))
+  expect summarize("{header}{first},1,90%,10%\n{second},2,80%,20%")
+    == ["line 3: {second} is listed twice"]
+}
+
+test "nor does a curled apostrophe, a no-break hyphen, a narrow letter or an accent on a dotless i" {
+  (first, second) = each(
+    ("O'Neil", "O\u{2019}Neil"),
+    ("Anne-Marie", "Anne\u{2011}Marie"),
+    ("カトウ", "ｶﾄｳ"),
+    ("María", "Marı\u{301}a"),
+  )
   expect summarize("{header}{first},1,90%,10%\n{second},2,80%,20%")
     == ["line 3: {second} is listed twice"]
 }
