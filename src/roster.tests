@@ -87,6 +87,59 @@ test "nor does a curled apostrophe, a no-break hyphen, a narrow letter or an acc
     == ["line 3: {second} is listed twice"]
 }
 
+// What a keyboard, autocorrect or a paste can do to a name.
+type Retyping =
+  | capitals
+  | turkish_capitals
+  | lower_case
+  | loose_accents
+  | joined_accents
+  | dotless_i
+  | curled_apostrophe
+  | accent_as_apostrophe
+  | long_dash
+  | full_width
+  | no_spaces
+  | unseen_padding
+
+fn retyped(name: Str, retyping: Retyping) -> Text {
+  match retyping {
+    :capitals => unicode.upper(name)
+    :turkish_capitals => unicode.upper(name.replace("i", "İ"))
+    :lower_case => unicode.lower(name)
+    :loose_accents => unicode.nfd(name)
+    :joined_accents => unicode.nfc(name)
+    :dotless_i => name.replace("i", "ı")
+    :curled_apostrophe => name.replace("'", "\u{2019}")
+    :accent_as_apostrophe => name.replace("'", "\u{b4}")
+    :long_dash => name.replace("-", "\u{2013}")
+    :full_width => name.char_list().map(char => "{widened(char)}").join("")
+    :no_spaces => name.replace(" ", "")
+    :unseen_padding => name.char_list().map(char => "{char}\u{200b}\u{2800}").join("")
+  }
+}
+
+fn widened(char: Char) -> Char {
+  if char is not '!'..='~' { return char }
+  Char.of(u32(Int(char) + 0xfee0)) else panic("all of these have a full-width form")
+}
+
+test "however a name is retyped, it's the same reader, and not another" (steps: [Retyping; 4]) {
+  (name, other) = each(
+    ("María O'Neil-Ng", "Maria O'Neil-Ng"),
+    ("Nihâî Işık", "Nihâî Isık"),
+    ("Trịnh Thị Huệ", "Trinh Thị Huệ"),
+    ("Żaneta Strauß", "Zaneta Strauß"),
+  )
+  var again: Text = name
+  for step in steps {
+    again = retyped(again, step)
+    expect summarize("{header}{name},1,90%,10%\n{again},2,80%,20%")
+      == ["line 3: {again} is listed twice"]
+    expect read_readers("{header}{other},1,90%,10%\n{again},2,80%,20%").size == 2
+  }
+}
+
 test "names that differ by a letter or an accent are different readers" {
   (first, second) = each(("Ana", "Anna"), ("Rene", "René"), ("Ana B", "Ana C"))
   expect read_readers("{header}{first},1,90%,10%\n{second},2,80%,20%").size == 2
