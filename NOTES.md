@@ -22,9 +22,10 @@
   may seem to miss their total by 0.01. The plan is chosen before any rounding.
 - A chance with no % is a share of one, so `1` is 100% and `85` is refused.
 - Hours may be 0, a reader may prefer weak books, and the list may have no readers at all.
-- Names that differ only in case, spacing, invisible characters or how an accent was typed are the
-  same reader, and the list is refused. Turkish i, İ, ı and I count as one letter. A name that's
-  blank, invisible or has a control character is refused too.
+- Names that differ only in case, spacing, invisible characters, the width of their letters or how an
+  accent, an apostrophe or a hyphen was typed are the same reader, and the list is refused. Turkish
+  i, İ, ı and I count as one letter.
+- A name that's blank, invisible or has a control character is refused.
 - The list is UTF-8, separated by commas, semicolons, tabs or bars. Its columns may come in any order
   and case, with _ for a space. Other columns and blank rows are ignored. A decimal comma is refused.
 - A quoted cell may take several lines. But if it holds more than four cells' worth, of which two are

@@ -10,6 +10,9 @@ const columns: List<Text> = ["name", "hours", "likes strong", "likes weak"]
 const separators: List<csv.Separator> = [',', ';', '\t', '|']
 const cell_ends = ascii_set_where(byte => byte == '\n' or separators.any(it => it == byte))
 
+const apostrophes: List<Char> = ['`', '\u{b4}', '\u{2bb}', '\u{2bc}', '\u{2018}', '\u{2019}']
+const braille_blank: Char = '\u{2800}'
+
 pub data Problem { line: Int, message: Text }
 
 data Row { line: Int, cells: List<Text> }
@@ -161,11 +164,29 @@ spec fn are_different_people(readers: [Reader]) -> Bool {
 fn identity(name: Str) -> Text {
   var seen = ""
   for char in name.chars {
-    if not char.is_space() and not unicode.is_default_ignorable(char) { seen.push_char(char) }
+    if is_visible(char) { seen.push_char(with_plain_punctuation(char)) }
   }
 
-  // Turkish pairs i with İ and ı with I, which `name_key` doesn't.
-  unicode.name_key(seen).replace("i\u{307}", "i").replace("ı", "i")
+  // Turkish pairs i with İ and ı with I, which case folding doesn't. NFKD parts letters from their
+  // accents, so that this also finds an i that has one.
+  folded = unicode.nfkd(unicode.fold_full(unicode.nfkd(seen))).replace("ı", "i")
+  unicode.graphemes(folded).map(letter => without_dot_on_i(letter)).join("")
+}
+
+fn is_visible(char: Char) -> Bool {
+  not char.is_space()
+    and not unicode.is_default_ignorable(char)
+    and unicode.category(char) != :format
+    and char != braille_blank
+}
+
+fn with_plain_punctuation(char: Char) -> Char {
+  if apostrophes.has(char) { return '\'' }
+  if unicode.category(char) == :dash_punctuation { '-' } else { char }
+}
+
+fn without_dot_on_i(letter: Str) -> Text {
+  if letter.starts_with("i") { letter.replace("\u{307}", "") } else { letter }
 }
 
 // A pasted name may have a double or a no-break space, and is still the same name.
