@@ -45,6 +45,14 @@ test "other columns may share a name, but one that's read may not" {
   expect summarize("Hours,{header}2,Ana,1,90%,10%") == ["line 1: two columns have the same name"]
 }
 
+test "a heading is the same however it's spaced" {
+  space = each("  ", "\u{a0}", "\u{3000}", "\n")
+  heading = each("likes{space}weak", "{space}likes weak", "likes weak{space}")
+  expect summarize("name,hours,likes strong,\"{heading}\"\nAna,1,90%,10%") == ["Ana|1|90%|10%"]
+  expect summarize("\"{heading}\",{header}20%,Ana,1,90%,10%")
+    == ["line 1: two columns have the same name"]
+}
+
 test "a decimal comma is refused, and never shifts the cells" {
   expect summarize("{header}Ana,1,1,0,3")
     == ["line 2: a row has a different number of cells than the header"]
