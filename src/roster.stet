@@ -58,7 +58,7 @@ data Header { width: Size, positions: List<Int> }
 
 fn read_header(edit input: csv.Reader) -> Header {
   row = next_row(edit input) else Row { line: 1, cells: [] }
-  names = row.cells.map(name => name.trim().lower_ascii().replace("_", " "))
+  names = row.cells.map(name => with_single_spaces(name).lower_ascii().replace("_", " "))
   positions = columns.filter_map(column => names.find(column))
   if positions.size < columns.size {
     fail problem(row.line, "the first row must name the columns: {columns.join(", ")}")
@@ -189,14 +189,7 @@ fn without_dot_on_i(letter: Str) -> Text {
   if letter.starts_with("i") { letter.replace("\u{307}", "") } else { letter }
 }
 
-// A pasted name may have a double or a no-break space, and is still the same name.
-fn with_single_spaces(name: Str) -> Text {
-  var spaced = ""
-  for char in name.chars {
-    spaced.push_char(if char.is_space() { ' ' } else { char })
-  }
-
-  spaced.words().list().join(" ")
-}
+// Pasted text may have a double or a no-break space, or be wrapped, and still says the same.
+fn with_single_spaces(text: Str) -> Text { unicode.words(text).join(" ") }
 
 fn problem(line: Int, take message: Text) -> Problem { Problem { line, message } }
