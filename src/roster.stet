@@ -21,10 +21,14 @@ data Row { line: Int, cells: List<Text> }
 data Entry { line: Int, name: Text, hours: Text, likes_strong: Text, likes_weak: Text }
 
 pub fn read_readers(text: Str) -> List<Reader> {
-  claim if succeeds { result.size <= max_readers and are_different_people(result) }
+  // The 8 in these claims is SPEC.md's, so that they hold `max_readers` to it.
+  claim if succeeds { result.size <= 8 and are_different_people(result) }
   claim if succeeds {
     read_entries(text) returns entries and are_as_typed(result, entries)
   }
+
+  // Once its rows are found, a list is refused if and only if there's a mistake in it.
+  claim if read_entries(text) returns entries { succeeds == is_valid_list(entries) }
 
   readers_in(read_entries(text))
 }
@@ -102,8 +106,9 @@ fn hides_a_reader(cell: Str) -> Bool {
 }
 
 fn readers_in(entries: [Entry]) -> List<Reader> {
-  // No reader is dropped, added or moved, and each has exactly the numbers that were typed.
+  // No reader is dropped, added or moved, and each has the name and the numbers that were typed.
   claim if succeeds { are_as_typed(result, entries) }
+  claim succeeds == is_valid_list(entries)
 
   var readers = List<Reader>()
   for entry in entries {
@@ -126,6 +131,7 @@ fn readers_in(entries: [Entry]) -> List<Reader> {
 
 fn read_reader(entry: Entry) -> Reader {
   claim if succeeds { is_as_typed(result, entry) }
+  claim succeeds == is_valid(entry)
 
   name = with_single_spaces(entry.name)
   if identity(name).is_empty() { fail problem(entry.line, "the reader has no name") }
@@ -149,10 +155,27 @@ spec fn are_as_typed(readers: [Reader], entries: [Entry]) -> Bool {
 }
 
 spec fn is_as_typed(reader: Reader, entry: Entry) -> Bool {
-  number_in(entry.hours) == reader.hours.value()
+  reader.name == with_single_spaces(entry.name)
+    and number_in(entry.hours) == reader.hours.value()
     and chance_in(entry.likes_strong) == reader.likes_strong.fraction.value()
     and chance_in(entry.likes_weak) == reader.likes_weak.fraction.value()
 }
+
+spec fn is_valid_list(entries: [Entry]) -> Bool {
+  entries.size <= 8 and every j in 0..entries.size {
+    is_valid(entries[j]) and every i in 0..j { person_in(entries[i]) != person_in(entries[j]) }
+  }
+}
+
+spec fn is_valid(entry: Entry) -> Bool {
+  not person_in(entry).is_empty()
+    and not with_single_spaces(entry.name).char_list().any(char => char.is_unsafe_to_print())
+    and number_in(entry.hours) is not none
+    and chance_in(entry.likes_strong) is not none
+    and chance_in(entry.likes_weak) is not none
+}
+
+spec fn person_in(entry: Entry) -> Text { identity(with_single_spaces(entry.name)) }
 
 spec fn are_different_people(readers: [Reader]) -> Bool {
   every j in 0..readers.size {
