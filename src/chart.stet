@@ -12,10 +12,10 @@ import ./plan { Plan, asks_each_once, with_opinion }
 type Row = List<Text>
 
 pub fn report(desk: Desk) -> Text {
-  // Every desk gets a chart. The recursion is one call deep for each reader, and `lowest_terms`
+  // Every desk gets a chart. The recursion is one call deep for each reader, and `checked_gcd`
   // only panics if the library's gcd is wrong.
   claim terminates
-  claim never panics except ["deep recursion", Fraction.lowest_terms]
+  claim never panics except ["deep recursion", fraction.checked_gcd]
 
   // The figures are for this desk, and the routes are those of the plan that they describe.
   claim before Forecast.new(given) { given == desk }

@@ -70,16 +70,22 @@ pub fn Fraction.times(self, other: Fraction) -> Fraction {
 pub fn Fraction.lowest_terms(self) -> Text {
   claim says(number_in(result), @value()), is_bare_number(result)
 
-  common = @numerator.magnitude.gcd(@denominator.magnitude).to_integer()
+  common = checked_gcd(@numerator, @denominator)
   (top, bottom) = (divide(@numerator, common), divide(@denominator, common))
+  proof notation.slash_divides(top.value(), bottom.value())
+  "{top}/{bottom}"
+}
 
-  // The library doesn't prove its gcd.
-  if top.mul(common) != @numerator or bottom.mul(common) != @denominator {
+// The library doesn't prove its gcd.
+pub fn checked_gcd(a: Integer, b: Integer) -> Integer {
+  claim result.value() > 0, a.value() % result.value() == 0, b.value() % result.value() == 0
+
+  common = a.magnitude.gcd(b.magnitude).to_integer()
+  if divide(a, common).mul(common) != a or divide(b, common).mul(common) != b {
     panic("a common divisor divides both")
   }
 
-  proof notation.slash_divides(top.value(), bottom.value())
-  "{top}/{bottom}"
+  common
 }
 
 // Every digit of the number, as in "0.125", or none if they never end.
