@@ -41,6 +41,7 @@ fn stakes(desk: Desk) -> Text {
 fn routes(desk: Desk, plan: Plan) -> List<Row> {
   proved require asks_each_once(plan, desk.no_opinions())
   claim result.size >= 2
+  claim result[0] is [_, strong, weak] and strong == "Of strong books" and weak == "Of weak books"
   claim outline.shows(
     result[1..result.size - 1],
     desk,

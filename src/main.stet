@@ -50,6 +50,15 @@ fn main() -> u8 {
     }
   }
 
+  // Apart from --help, a run that succeeds prints the whole chart, and says if it assumed a share.
+  claim if result == 0 {
+    not (cli.read<Options>(_, _, _, _, _) returned _)
+      or any cli.read<Options>(_, _, _, _, _) returned options {
+        warning = if options.strong is none { assumed_share } else { "" }
+        any chart.report(_) returned report { io.printed() == warning.bytes + report.bytes }
+      }
+  }
+
   options = cli.read<Options>("who-reads-next") catch e { return cli.report(e) }
   contents = io.reader_or_stdin(options.readers.path()).read_all() catch e {
     return complain(2, "{e}")
