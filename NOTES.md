@@ -3,7 +3,12 @@
 ## Open questions
 - **What share of submissions is strong?** No plan can be costed without it, and SPEC.md doesn't
   list it among what the desk enters. It's the option `--strong`. Without that the command assumes
-  50%, and says so above the chart. A real agency's share is likely to be far lower.
+  50%, and says so above the chart. A real agency's share is likely to be far lower, and it matters:
+  for README.md's desk, whose share is 10%, the chart for 50% promises 7.00 h a manuscript and would
+  take 8.84, where the best takes 7.36. The alternative is to require `--strong`.
+- **Are names that only look alike one reader?** "Rene" and "René" count as two, and so do a Greek name
+  and its capitals without accents, or an Ana with a Latin and a Cyrillic A. Someone who's listed both
+  ways may be asked to read twice. The alternative is to refuse such lists, even for two real people.
 
 ## Rules that must always hold
 1. No other way of passing a manuscript among these readers costs less, on average, than the chart.
@@ -25,9 +30,11 @@
 - Names that differ only in case, spacing, invisible characters, the width of their letters or how an
   accent, an apostrophe or a hyphen was typed are the same reader, and the list is refused. Turkish
   i, İ, ı and I count as one letter.
-- A name that's blank, invisible or has a control character is refused.
+- A name that's blank, invisible or has a control character is refused. But in a name or a heading, a
+  tab, a line break or any run of spaces is read as one space.
 - The list is UTF-8, separated by commas, semicolons, tabs or bars. Its columns may come in any order
   and case, with _ for a space. Other columns and blank rows are ignored. A decimal comma is refused.
-- A quoted cell may take several lines. But if it holds more than four cells' worth, of which two are
-  chances, the list is refused: stray quotes, such as ditto marks, have probably hidden a reader.
+- A quoted cell may take several lines. But if those would make five or more cells, and at least two
+  are chances, the list is refused: stray quotes, such as ditto marks, have probably hidden a reader.
+- If an option is given twice, the last one counts.
 - The output ends with what deciding unread would cost, and with any readers who are never asked.

@@ -43,15 +43,18 @@ The plan treats verdicts as independent for a given manuscript. If two readers s
 spots, the real odds are worse than the chart's.
 
 It exits with 1 for a mistake in the list of readers, 2 for a wrong option or a file that can't be
-read, and 3 if the chart couldn't be written.
+read, and 3 if the chart couldn't be written. A closed pipe, as after `| head`, ends it with 141.
 
 ## What's proved
 **What's typed**
 - Hours and chances are read as exactly the numbers that were written. Every number in the forms
   above is accepted, and a chance over 100% is refused.
-- Once the file has been split into cells, no reader is dropped, added or moved, and each has the
-  numbers in their own row. `--lose`, `--advance` and `--strong` each go to their own place.
-- An accepted list has at most eight readers, and no two whose names count as the same.
+- Once the rows and columns have been found, no reader is dropped, added or moved, and each has the
+  name and the numbers in their own row. Finding them is only tested.
+- Those rows are accepted if and only if there are at most eight, each has a valid name and numbers,
+  and no two names count as the same.
+- Once the options have been read, the two costs and the share each reach their own place. Which
+  option is read as which is only tested.
 
 **The plan,** for any desk
 - Nobody reads the same manuscript twice, and every route ends in a decision.
@@ -63,10 +66,12 @@ read, and 3 if the chart couldn't be written.
 
 **What's printed,** as far as the cells of the three tables
 - The routes show each step of that plan once. Beside each ending is the exact product of its
-  verdicts' chances.
+  verdicts' chances, in the column that's headed with that kind of book.
 - The odds of losing a strong book or advancing a weak one are the exact sums of those endings.
 - The expected hours are that plan's, and so is each of their three parts. They're rounded to two
   places, halves up, with a ~ if and only if that changed them.
+- Apart from `--help`, a run that exits with 0 has written the whole chart that it made, after a
+  warning if it assumed the strong share.
 
 Working out the chart for a desk always finishes, and doesn't panic, given enough memory and stack.
 This all has one condition: the library's greatest common divisor isn't proved, so each time that a
@@ -77,10 +82,10 @@ hours are (`ways` in `src/desk.stet`, and `src/expected.stet`), and what the rou
 (`src/outline.stet`).
 
 ## What's only tested
-- Reading the file and the command line, finding the rows and columns, accepting a valid list, and
-  which spellings of a name count as the same. So is that none of this panics.
-- Laying the tables out under their headings, the sentences above and below them, and writing it all
-  out. So is the choice between a percentage and a fraction in lowest terms.
+- Reading the file and the command line, finding the rows and columns, noticing stray quotes, tidying
+  a name's spaces, and which spellings of a name count as the same. So is that none of this panics.
+- Laying the tables out as a chart, and the sentences above and below them. So is the choice between
+  a percentage and a fraction in lowest terms.
 
 `src/model.tests` types in desks of up to eight readers, with parts of an hour, rates from counts and
 many ties. It follows the printed chart, and checks every line against arithmetic of its own. Up to
