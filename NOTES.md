@@ -1,14 +1,9 @@
 # Notes
 
 ## Open questions
-- **What share of submissions is strong?** No plan can be costed without it, and SPEC.md doesn't
-  list it among what the desk enters. It's the option `--strong`. Without that the command assumes
-  50%, and says so above the chart. A real agency's share is likely to be far lower, and it matters:
-  for README.md's desk, whose share is 10%, the chart for 50% promises 7.00 h a manuscript and would
-  take 8.84, where the best takes 7.36. The alternative is to require `--strong`.
-- **Are names that only look alike one reader?** "Rene" and "René" count as two, and so do a Greek name
-  and its capitals without accents, or an Ana with a Latin and a Cyrillic A. Someone who's listed both
-  ways may be asked to read twice. The alternative is to refuse such lists, even for two real people.
+- **Which mistake in a log is "the first"?** It's taken to be the one on the earliest row, and the
+  ticket's order only chooses among that row's mistakes. The alternative is to report a bad title
+  on line 90 ahead of an unlisted reader on line 2. The same logs are refused either way.
 
 ## Rules that must always hold
 1. No other way of passing a manuscript among these readers costs less, on average, than the chart.
@@ -18,6 +13,10 @@
 5. The chances of all endings add to exactly one, for strong and for weak submissions alike.
 6. The odds of losing a good book or advancing a weak one are exact, and are those of the chart.
 7. The expected hours that are shown, and each of their parts, are those of the chart.
+8. Nobody is sent a manuscript that they've read, or while they're away.
+9. Each new reading or decision for the pile begins a cheapest plan, and is the chart's own step
+   wherever the verdicts followed the chart.
+10. Every manuscript appears exactly once, and reordering the log changes no step, chance or hours.
 
 ## Other rules
 - Of equally cheap plans, the one with the fewest readings in its chart wins. After that a tie goes
@@ -29,12 +28,25 @@
 - Hours may be 0, a reader may prefer weak books, and the list may have no readers at all.
 - Names that differ only in case, spacing, invisible characters, the width of their letters or how an
   accent, an apostrophe or a hyphen was typed are the same reader, and the list is refused. Turkish
-  i, İ, ı and I count as one letter.
+  i, İ, ı and I count as one letter. Names that only look alike, such as Rene and René, are two.
 - A name that's blank, invisible or has a control character is refused. But in a name or a heading, a
   tab, a line break or any run of spaces is read as one space.
 - The list is UTF-8, separated by commas, semicolons, tabs or bars. Its columns may come in any order
   and case, with _ for a space. Other columns and blank rows are ignored. A decimal comma is refused.
-- A quoted cell may take several lines. But if those would make five or more cells, and at least two
-  are chances, the list is refused: stray quotes, such as ditto marks, have probably hidden a reader.
-- If an option is given twice, the last one counts.
-- The output ends with what deciding unread would cost, and with any readers who are never asked.
+- A quoted cell in the list may take several lines. But if those would make five or more cells, and
+  at least two are chances, it's refused: stray quotes, such as ditto marks, have probably hidden a
+  reader.
+- If an option is given twice, the last one counts. But every `--away` counts.
+- The chart ends with what deciding unread would cost, and with any readers who are never asked,
+  apart from those who are away. Either output then names those, once each and in the list's order.
+- A reader who's away still needs a valid row, and counts toward the eight.
+- The log's encoding, separators, headings, other columns and blank rows work as the list's do.
+- Titles are tidied, checked and matched as names are, but the breaks between their words count. Any
+  run of spaces is one break, and an invisible character, such as a zero-width space, is none.
+- In the log, a reader's cell with only invisible characters is empty. Any number of rows may list a
+  manuscript without a reader.
+- A row's mistakes are looked for in this order: its width, its title, an unlisted reader, another
+  verdict than yes or no, a verdict without a reader, a second row for that manuscript and reader
+  (even one who's away), and a cell of several lines. The last also refuses a header or a blank row.
+  The line that's given is the row's first. A log that isn't UTF-8 is refused before any of these.
+- `-` for both files is refused first. Then the list is checked, then `--away`, and then the log.
