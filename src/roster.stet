@@ -1,21 +1,14 @@
 // Reads the CSV file that lists the readers.
-import csv
 import unicode
 import ./chance { Chance }
 import ./desk { Reader, max_readers }
 import ./fraction { Fraction }
 import ./notation { chance_in, number_in }
+import ./sheet { Layout, Problem, Row, problem, separators }
+import ./spelling { identity, with_single_spaces }
 
 const columns: List<Text> = ["name", "hours", "likes strong", "likes weak"]
-const separators: List<csv.Separator> = [',', ';', '\t', '|']
 const cell_ends = ascii_set_where(byte => byte == '\n' or separators.any(it => it == byte))
-
-const apostrophes: List<Char> = ['`', '\u{b4}', '\u{2bb}', '\u{2bc}', '\u{2018}', '\u{2019}']
-const braille_blank: Char = '\u{2800}'
-
-pub data Problem { line: Int, message: Text }
-
-data Row { line: Int, cells: List<Text> }
 
 // One reader, as typed.
 data Entry { line: Int, name: Text, hours: Text, likes_strong: Text, likes_weak: Text }
@@ -34,17 +27,12 @@ pub fn read_readers(text: Str) -> List<Reader> {
 }
 
 fn read_entries(text: Str) -> List<Entry> {
-  // If no separator gives a header, the likeliest one will give the most useful complaint.
-  separator = separators.first_where(it => has_header(text, it)) else csv.guess_separator(text)
-  var input = csv.reader(text, separator)
-  header = read_header(edit input)
+  layout = Layout { columns, screen: stray_quotes }
+  var input = layout.open(text)
+  header = layout.read_header(edit input)
   var entries = List<Entry>()
-  while next_row(edit input) is some(row) {
-    if row.cells.size != header.width {
-      fail problem(row.line, "a row has a different number of cells than the header")
-    }
-
-    cells = header.positions.map(at => unicode.trim(row.cells[at]))
+  while layout.next_row(edit input) is some(row) {
+    cells = header.pick_cells(row)
     entries.push(Entry {
       line: row.line,
       name: cells[0],
@@ -57,43 +45,9 @@ fn read_entries(text: Str) -> List<Entry> {
   entries
 }
 
-// `positions` says where each of `columns` is.
-data Header { width: Size, positions: List<Int> }
-
-fn read_header(edit input: csv.Reader) -> Header {
-  row = next_row(edit input) else Row { line: 1, cells: [] }
-  names = row.cells.map(name => with_single_spaces(name).lower_ascii().replace("_", " "))
-  positions = columns.filter_map(column => names.find(column))
-  if positions.size < columns.size {
-    fail problem(row.line, "the first row must name the columns: {columns.join(", ")}")
-  }
-
-  if names.count(name => columns.has(name)) > columns.size {
-    fail problem(row.line, "two columns have the same name")
-  }
-
-  Header { width: names.size, positions }
-}
-
-fn has_header(text: Str, separator: csv.Separator) -> Bool {
-  var input = csv.reader(text, separator)
-  _ = read_header(edit input) catch _ { return false }
-  true
-}
-
-// Skips blank rows. A spreadsheet saves a row that was cleared as a line of commas.
-fn next_row(edit input: csv.Reader) -> Row? {
-  loop {
-    has_row = input.next() catch e { fail problem(e.line, "{e.kind.message()}") }
-    if not has_row { return none }
-    if input.row.any(cell => hides_a_reader(cell)) {
-      fail problem(input.line, "a quote isn't closed until another reader's row")
-    }
-
-    if input.row.any(cell => not cell.is_blank()) {
-      return Row { line: input.line, cells: input.row }
-    }
-  }
+fn stray_quotes(row: Row) -> Problem? {
+  if not row.cells.any(cell => hides_a_reader(cell)) { return none }
+  problem(row.line, "a quote isn't closed until another reader's row")
 }
 
 // Two stray quotes, such as ditto marks, make one valid cell of all the rows between them. A note
@@ -182,37 +136,3 @@ spec fn are_different_people(readers: [Reader]) -> Bool {
     every i in 0..j { identity(readers[i].name) != identity(readers[j].name) }
   }
 }
-
-// What's the same however a name is typed.
-fn identity(name: Str) -> Text {
-  var seen = ""
-  for char in name.chars {
-    if is_visible(char) { seen.push_char(with_plain_punctuation(char)) }
-  }
-
-  // Turkish pairs i with İ and ı with I, which case folding doesn't. NFKD parts letters from their
-  // accents, so that this also finds an i that has one.
-  folded = unicode.nfkd(unicode.fold_full(unicode.nfkd(seen))).replace("ı", "i")
-  unicode.graphemes(folded).map(letter => without_dot_on_i(letter)).join("")
-}
-
-fn is_visible(char: Char) -> Bool {
-  not char.is_space()
-    and not unicode.is_default_ignorable(char)
-    and unicode.category(char) != :format
-    and char != braille_blank
-}
-
-fn with_plain_punctuation(char: Char) -> Char {
-  if apostrophes.has(char) { return '\'' }
-  if unicode.category(char) == :dash_punctuation { '-' } else { char }
-}
-
-fn without_dot_on_i(letter: Str) -> Text {
-  if letter.starts_with("i") { letter.replace("\u{307}", "") } else { letter }
-}
-
-// Pasted text may have a double or a no-break space, or be wrapped, and still says the same.
-fn with_single_spaces(text: Str) -> Text { unicode.words(text).join(" ") }
-
-fn problem(line: Int, take message: Text) -> Problem { Problem { line, message } }

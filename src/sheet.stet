@@ -1,0 +1,70 @@
+// Finds the rows and columns of a CSV file, as a spreadsheet exports it or a person types it.
+import csv
+import unicode
+import ./spelling { with_single_spaces }
+
+pub const separators: List<csv.Separator> = [',', ';', '\t', '|']
+
+pub data Problem { line: Int, message: Text }
+
+pub fn problem(line: Int, take message: Text) -> Problem { Problem { line, message } }
+
+pub data Row { line: Int, cells: List<Text> }
+
+// A spreadsheet saves a row that was cleared as a line of commas.
+pub fn Row.is_blank(self) -> Bool { @cells.all(cell => cell.is_blank()) }
+
+// One kind of file. `screen` has the first look at every row, even the header or a blank one.
+pub data Layout { columns: List<Text>, screen: fn(Row) -> Problem? }
+
+// `positions` says where each of the layout's columns is.
+pub type Header { pub readonly row: Row, positions: List<Int> }
+
+pub fn Layout.open(self, text: Str) -> csv.Reader {
+  from text
+
+  // If no separator gives a header, the likeliest one will give the most useful complaint.
+  separator = separators.first_where(it => @has_header(text, it)) else csv.guess_separator(text)
+  csv.reader(text, separator)
+}
+
+fn Layout.has_header(self, text: Str, separator: csv.Separator) -> Bool {
+  var input = csv.reader(text, separator)
+  _ = @read_header(edit input) catch _ { return false }
+  true
+}
+
+pub fn Layout.read_header(self, edit input: csv.Reader) -> Header {
+  row = @next_row(edit input) else Row { line: 1, cells: [] }
+  names = row.cells.map(name => with_single_spaces(name).lower_ascii().replace("_", " "))
+  positions = @columns.filter_map(column => names.find(column))
+  if positions.size < @columns.size {
+    fail problem(row.line, "the first row must name the columns: {@columns.join(", ")}")
+  }
+
+  if names.count(name => @columns.has(name)) > @columns.size {
+    fail problem(row.line, "two columns have the same name")
+  }
+
+  Header { row, positions }
+}
+
+// Skips blank rows.
+pub fn Layout.next_row(self, edit input: csv.Reader) -> Row? {
+  loop {
+    has_row = input.next() catch e { fail problem(e.line, "{e.kind.message()}") }
+    if not has_row { return none }
+    row = Row { line: input.line, cells: input.row }
+    if @screen(row) is some(mistake) { fail mistake }
+    if not row.is_blank() { return row }
+  }
+}
+
+// The row's cell in each of the layout's columns, trimmed.
+pub fn Header.pick_cells(self, row: Row) -> List<Text> {
+  if row.cells.size != @row.cells.size {
+    fail problem(row.line, "a row has a different number of cells than the header")
+  }
+
+  @positions.map(at => unicode.trim(row.cells[at]))
+}

@@ -1,0 +1,37 @@
+// Tidies what people type, and says which spellings are the same.
+import unicode
+
+const apostrophes: List<Char> = ['`', '\u{b4}', '\u{2bb}', '\u{2bc}', '\u{2018}', '\u{2019}']
+const braille_blank: Char = '\u{2800}'
+
+// What's the same however a name is typed.
+pub fn identity(name: Str) -> Text {
+  var seen = ""
+  for char in name.chars {
+    if is_visible(char) { seen.push_char(with_plain_punctuation(char)) }
+  }
+
+  // Turkish pairs i with İ and ı with I, which case folding doesn't. NFKD parts letters from their
+  // accents, so that this also finds an i that has one.
+  folded = unicode.nfkd(unicode.fold_full(unicode.nfkd(seen))).replace("ı", "i")
+  unicode.graphemes(folded).map(letter => without_dot_on_i(letter)).join("")
+}
+
+fn is_visible(char: Char) -> Bool {
+  not char.is_space()
+    and not unicode.is_default_ignorable(char)
+    and unicode.category(char) != :format
+    and char != braille_blank
+}
+
+fn with_plain_punctuation(char: Char) -> Char {
+  if apostrophes.has(char) { return '\'' }
+  if unicode.category(char) == :dash_punctuation { '-' } else { char }
+}
+
+fn without_dot_on_i(letter: Str) -> Text {
+  if letter.starts_with("i") { letter.replace("\u{307}", "") } else { letter }
+}
+
+// Pasted text may have a double or a no-break space, or be wrapped, and still says the same.
+pub fn with_single_spaces(text: Str) -> Text { unicode.words(text).join(" ") }
