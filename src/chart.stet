@@ -131,7 +131,7 @@ fn without_reading(forecast: Forecast) -> Text {
 fn never_asked(forecast: Forecast) -> Text {
   var idle = List<Text>()
   for at, reader in forecast.desk.readers {
-    if not ever_asks(forecast.plan, at) { idle.push(reader.name) }
+    if not reader.is_away and not ever_asks(forecast.plan, at) { idle.push(reader.name) }
   }
 
   if idle.is_empty() { "" } else { "Never asked: {idle.join(", ")}\n" }

@@ -7,7 +7,13 @@ pub const max_readers = 8
 
 pub type Kind = strong | weak
 
-pub data Reader { name: Text, hours: Fraction, likes_strong: Chance, likes_weak: Chance }
+pub data Reader {
+  name: Text,
+  hours: Fraction,
+  likes_strong: Chance,
+  likes_weak: Chance,
+  is_away: Bool = false,  // can't be asked, though any verdicts still count
+}
 
 pub data Desk {
   readers: List<Reader>,

@@ -4,7 +4,7 @@ import ./desk { Desk }
 import ./exact
 import ./expected { total_hours }
 import ./fraction { Fraction }
-import ./plan { Plan, asks_each_once }
+import ./plan { Plan, can_follow }
 import ./planner { cheapest, count_asks }
 import ./prices { Prices, cost_is_hours, reading_is_hours }
 
@@ -22,8 +22,8 @@ pub type Forecast {
   pub readonly rejecting_all: Fraction,
   pub readonly advancing_all: Fraction,
 }
-  // Nobody reads the same manuscript twice.
-  claim asks_each_once(@plan, @desk.no_opinions())
+  // Nobody reads the same manuscript twice, or while they're away.
+  claim can_follow(@desk, @plan, @desk.no_opinions())
   // The odds and the hours are exactly this plan's.
   claim @lost.fraction.value() == expected.odds(@desk, @plan, :reject, :strong)
   claim @advanced.fraction.value() == expected.odds(@desk, @plan, :advance, :weak)
@@ -39,7 +39,7 @@ pub fn Forecast.new(desk: Desk) -> Forecast {
 
   // No plan takes fewer hours than the total, and any plan with fewer readings takes more.
   claim every other: Plan {
-    if asks_each_once(other, desk.no_opinions()) { beats(result.total, result.plan, desk, other) }
+    if can_follow(desk, other, desk.no_opinions()) { beats(result.total, result.plan, desk, other) }
   }
 
   // The agency is never worse off than if nobody read at all.
@@ -63,7 +63,7 @@ pub fn Forecast.new(desk: Desk) -> Forecast {
   }
 
   prove every other: Plan {
-    if asks_each_once(other, start) { beats(total, plan, desk, other) }
+    if can_follow(desk, other, start) { beats(total, plan, desk, other) }
   } by {
     cost_is_hours(prices, other)
     exact.counts_compare(

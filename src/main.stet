@@ -1,7 +1,8 @@
-// who-reads-next READERS --lose HOURS --advance HOURS [--strong SHARE]
+// who-reads-next READERS --lose HOURS --advance HOURS [--strong SHARE] [--away NAME]...
 import cli
 import io
 import system
+import ./away
 import ./chance { Chance }
 import ./chart
 import ./desk { Desk }
@@ -20,13 +21,15 @@ data Options {
   lose: Fraction,     // what it costs to reject a strong book
   advance: Fraction,  // what it costs to advance a weak one
   strong: Chance?,    // the share of submissions that are strong (50% if you don't say)
+  away: List<Text>,   // a reader who can't be asked
 }
 
 Options is cli.Cli {
   readers as "READERS",
   lose as "--lose HOURS",
   advance as "--advance HOURS",
-  strong as "--strong SHARE"
+  strong as "--strong SHARE",
+  away as "--away NAME"
 }
 
 const assumed_share =
@@ -35,7 +38,10 @@ const assumed_share =
 fn main() -> u8 {
   // The chart is for the readers who were read, and each option is in its right place.
   claim before chart.report(desk) {
-    last roster.read_readers returned readers and desk.readers == readers
+    last roster.read_readers returned listed
+      and any cli.read<Options>(_, _, _, _, _) returned options {
+        away.mark(listed, options.away) returns readers and desk.readers == readers
+      }
   }
 
   claim before chart.report(desk) {
@@ -55,7 +61,9 @@ fn main() -> u8 {
     not (cli.read<Options>(_, _, _, _, _) returned _)
       or any cli.read<Options>(_, _, _, _, _) returned options {
         warning = if options.strong is none { assumed_share } else { "" }
-        any chart.report(_) returned report { io.printed() == warning.bytes + report.bytes }
+        any chart.report(desk) returned report {
+          io.printed() == warning.bytes + report.bytes + away.notice(desk.readers).bytes
+        }
       }
   }
 
@@ -65,17 +73,23 @@ fn main() -> u8 {
   }
 
   text = contents.utf8() else return complain(1, "the list of readers isn't UTF-8 text")
-  readers = roster.read_readers(text) catch e { return complain(1, "line {e.line}: {e.message}") }
-  report = chart.report(Desk {
+  listed = roster.read_readers(text) catch e { return complain(1, "line {e.line}: {e.message}") }
+  readers = away.mark(listed, options.away) catch e {
+    return complain(2, "--away: \"{e.name}\" isn't in the list of readers")
+  }
+
+  desk = Desk {
     readers,
     strong_share: options.strong else Chance.even(),
     lose_hours: options.lose,
     advance_hours: options.advance,
-  })
+  }
 
+  report = chart.report(desk)
   io.with_stdout(add => {
     if options.strong is none { add(assumed_share) }
     add(report)
+    add(away.notice(desk.readers))
   }) catch e {
     return complain(3, "the chart is incomplete: {e}")
   }

@@ -53,3 +53,41 @@ test "a missing file or a wrong option exits with 2" with scenarios {
     }
   })
 }
+
+const three_readers = "{readers}Cy,3,90%,20%\n"
+const stakes = "--strong 10% --lose 200 --advance 20"
+
+test "readers who are away are left off the chart, and named once each" with scenarios {
+  stdout = """
+    10% of submissions are strong. Losing one costs 200 h, and advancing a weak one 20 h.
+
+    Route                    Of strong books  Of weak books
+    Cy reads
+    ├─ Cy likes it: ADVANCE  90%              20%
+    └─ Cy doesn't: REJECT    10%              80%
+    All endings              100%             100%
+
+    Chance of losing a strong book  10%
+    Chance of advancing a weak one  20%
+
+    Expected hours per manuscript  8.60
+      reading                      3.00
+      losing strong books          2.00
+      advancing weak ones          3.60
+
+    With no reading, rejecting all costs 20.00 h and advancing all 18.00 h.
+    Away: Ana, Ben
+
+    """
+  with_tool(() => {
+    expect run_command("- {stakes} --away Ben --away ana --away BEN", input: three_readers)
+      == CommandResult { stdout }
+  })
+}
+
+test "someone who isn't listed can't be away" with scenarios {
+  with_tool(() => {
+    expect run_command("readers.csv {stakes} {each("", "--away Ana")} --away Dee")
+      == refusal(2, "--away: \"Dee\" isn't in the list of readers")
+  })
+}

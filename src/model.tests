@@ -1,6 +1,7 @@
 // Checks the printed chart against SPEC.md and NOTES.md. It types a desk in, follows the chart as a
 // person would, and shares no arithmetic with the program.
 import random
+import ./away
 import ./chart
 import ./desk { Desk }
 import ./roster
@@ -357,4 +358,11 @@ test "every step breaks its ties by the rules" {
 
   people: List<Person> = [each(kinds), each(kinds), each(kinds), kinds[0]]
   _ = check(Agency { people, strong: rate(1, 2), lose: 60 * 64, advance: 60 * 64 })
+}
+
+test "with readers away, the chart is that of the list without them" (seed: u64, gone: u8) {
+  desk = real_agency(seed, 5).typed_in()
+  absent = names[..5].filter(name => names.find(name) is some(who) and has_bit(gone, who))
+  expect chart.report(Desk { ..desk, readers: away.mark(desk.readers, absent) })
+    == chart.report(Desk { ..desk, readers: desk.readers.filter(it => not absent.has(it.name)) })
 }

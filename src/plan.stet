@@ -23,6 +23,19 @@ pub spec fn asks_each_once(plan: Plan, opinions: [Opinion]) -> Bool {
   }
 }
 
+pub spec fn asks_nobody_away(plan: Plan, readers: [Reader]) -> Bool {
+  :ask(reader, if_liked, if_disliked) = plan else return true
+  reader < readers.size
+    and not readers[reader].is_away
+    and asks_nobody_away(if_liked.value, readers)
+    and asks_nobody_away(if_disliked.value, readers)
+}
+
+// Whether the desk could carry the plan out, for a book that has these opinions.
+pub spec fn can_follow(desk: Desk, plan: Plan, opinions: [Opinion]) -> Bool {
+  asks_each_once(plan, opinions) and asks_nobody_away(plan, desk.readers)
+}
+
 // The opinions once `reader` has given one.
 pub fn with_opinion(opinions: [Opinion], reader: Size, opinion: Opinion) -> List<Opinion> {
   require reader < opinions.size

@@ -1,7 +1,7 @@
 // Finds the cheapest plan, by working backward through every set of opinions.
 import big { Integer }
 import ./desk { Opinion, max_readers }
-import ./plan { Decision, Plan, asks_each_once, with_opinion }
+import ./plan { Decision, Plan, asks_each_once, can_follow, with_opinion }
 import ./prices { Prices }
 
 // A plan with its cost, and the number of places where it asks for a reading.
@@ -13,18 +13,18 @@ type Solved = Map<List<Opinion>, Priced>
 pub fn cheapest(prices: Prices) -> Priced {
   spec start = prices.desk.no_opinions()
 
-  // Nobody reads the same manuscript twice.
-  claim asks_each_once(result.plan.value, start)
+  // Nobody reads the same manuscript twice, or while they're away.
+  claim can_follow(prices.desk, result.plan.value, start)
   claim result.cost.value() == prices.cost(result.plan.value, start)
 
   // No plan is cheaper.
   claim every other: Plan {
-    if asks_each_once(other, start) { result.cost.value() <= prices.cost(other, start) }
+    if can_follow(prices.desk, other, start) { result.cost.value() <= prices.cost(other, start) }
   }
 
   // Every reading lowers the cost: a plan with any of them cut out would cost more.
   claim every other: Plan {
-    if asks_each_once(other, start) and count_asks(other) < count_asks(result.plan.value) {
+    if can_follow(prices.desk, other, start) and count_asks(other) < count_asks(result.plan.value) {
       result.cost.value() < prices.cost(other, start)
     }
   }
@@ -50,14 +50,14 @@ fn solve(prices: Prices, opinions: [Opinion], edit solved: Solved) -> Priced {
   for reader, opinion in opinions {
     invariant all_are_best(prices, solved), is_priced_right(prices, opinions, best)
     invariant every other: Plan {
-      if asks_each_once(other, opinions) and rank(other) < reader {
+      if can_follow(prices.desk, other, opinions) and rank(other) < reader {
         is_as_good(prices, opinions, best.plan.value, other)
       }
     }
 
     invariant rank(best.plan.value) < reader, goes_on_best(prices, opinions, best.plan.value)
 
-    if opinion != :unread { continue }
+    if opinion != :unread or prices.desk.readers[reader].is_away { continue }
     liked = solve(prices, with_opinion(opinions, reader, :liked), edit solved)
     disliked = solve(prices, with_opinion(opinions, reader, :disliked), edit solved)
     proof asks_are_few(liked.plan.value, opinions.with_item_at(reader, :liked), max_readers)
@@ -114,7 +114,7 @@ spec fn is_best(prices: Prices, opinions: [Opinion], priced: Priced) -> Bool {
 }
 
 spec fn is_priced_right(prices: Prices, opinions: [Opinion], priced: Priced) -> Bool {
-  asks_each_once(priced.plan.value, opinions)
+  can_follow(prices.desk, priced.plan.value, opinions)
     and priced.cost.value() == prices.cost(priced.plan.value, opinions)
     and priced.asks == count_asks(priced.plan.value)
 }
@@ -138,7 +138,7 @@ spec fn goes_on_best(prices: Prices, opinions: [Opinion], plan: Plan) -> Bool {
 
 spec fn is_best_from_here(prices: Prices, opinions: [Opinion], plan: Plan) -> Bool {
   every other: Plan {
-    if asks_each_once(other, opinions) { is_as_good(prices, opinions, plan, other) }
+    if can_follow(prices.desk, other, opinions) { is_as_good(prices, opinions, plan, other) }
   }
 }
 

@@ -110,6 +110,7 @@ spec fn are_as_typed(readers: [Reader], entries: [Entry]) -> Bool {
 
 spec fn is_as_typed(reader: Reader, entry: Entry) -> Bool {
   reader.name == with_single_spaces(entry.name)
+    and not reader.is_away
     and number_in(entry.hours) == reader.hours.value()
     and chance_in(entry.likes_strong) == reader.likes_strong.fraction.value()
     and chance_in(entry.likes_weak) == reader.likes_weak.fraction.value()
