@@ -17,6 +17,11 @@ pub fn identity(name: Str) -> Text {
   unicode.graphemes(folded).map(letter => without_dot_on_i(letter)).join("")
 }
 
+// The same for a title, where the breaks between words count: "A Part" isn't "Apart".
+pub fn title_identity(title: Str) -> Text {
+  unicode.words(title).map(word => identity(word)).filter(word => not word.is_empty()).join(" ")
+}
+
 fn is_visible(char: Char) -> Bool {
   not char.is_space()
     and not unicode.is_default_ignorable(char)

@@ -1,0 +1,88 @@
+// Reads the CSV file that says who has read each manuscript, and who has it in hand.
+import ./desk { Reader }
+import ./sheet { Layout, Problem, Row, problem }
+import ./spelling { identity, title_identity, with_single_spaces }
+
+const columns: List<Text> = ["manuscript", "reader", "verdict"]
+
+// How far one reader has got with one manuscript.
+pub type Reading = not_sent | in_hand | liked | disliked
+
+// It has a reading for each reader, in the list's order.
+pub data Manuscript { title: Text, readings: List<Reading> }
+
+// One row, once it's been checked. A reader is a position in the list.
+data Entry { line: Int, title: Text, reader: Size?, verdict: Verdict? }
+
+type Verdict = yes | no
+
+// The manuscripts by their titles' identities, in order of first mention.
+type Pile = Map<Text, Manuscript>
+
+pub fn read_manuscripts(text: Str, readers: [Reader]) -> List<Manuscript> {
+  // A cell of several lines is the last of a row's mistakes to be reported, so only the rows that
+  // would be skipped are screened for one.
+  layout = Layout { columns, screen: line_break_if_blank }
+  var input = layout.open(text)
+  header = layout.read_header(edit input)
+  if line_break(header.row) is some(mistake) { fail mistake }
+
+  people = readers.map(reader => identity(reader.name))
+  var pile = Pile()
+  while layout.next_row(edit input) is some(row) {
+    cells = header.pick_cells(row)
+    record(edit pile, read_entry(row.line, cells[0], cells[1], cells[2], people), readers.size)
+    if line_break(row) is some(mistake) { fail mistake }
+  }
+
+  pile.values()
+}
+
+// Two stray quotes, such as ditto marks, make one valid cell of all the verdicts between them.
+fn line_break(row: Row) -> Problem? {
+  if not row.cells.any(cell => cell.has('\n') or cell.has('\r')) { return none }
+  problem(row.line, "a cell runs over several lines, so a stray quote may be hiding verdicts")
+}
+
+fn line_break_if_blank(row: Row) -> Problem? {
+  if row.is_blank() { line_break(row) } else { none }
+}
+
+// `people` has the identity of each listed reader.
+fn read_entry(line: Int, typed_title: Str, name: Str, word: Str, people: [Text]) -> Entry {
+  title = with_single_spaces(typed_title)
+  if identity(title).is_empty() { fail problem(line, "the manuscript has no title") }
+  if title.char_list().any(char => char.is_unsafe_to_print()) {
+    fail problem(line, "the title has a control character in it")
+  }
+
+  person = identity(name)
+  reader = people.find(person)
+  if reader is none and not person.is_empty() {
+    fail problem(line, "\"{name}\" isn't in the list of readers")
+  }
+
+  verdict = Verdict.from_name(word.lower_ascii())
+  if verdict is none and not word.is_empty() { fail problem(line, "a verdict must be yes or no") }
+  if verdict is not none and reader is none { fail problem(line, "the verdict has no reader") }
+
+  Entry { line, title, reader, verdict }
+}
+
+fn record(edit pile: Pile, entry: Entry, reader_count: Size) {
+  edit manuscript = pile.get_or_insert(title_identity(entry.title), Manuscript {
+    title: entry.title,
+    readings: List.filled(reader_count, Reading.not_sent),
+  })
+
+  reader = entry.reader else return
+  if manuscript.readings[reader] != :not_sent {
+    fail problem(entry.line, "{manuscript.title} already has a row for this reader")
+  }
+
+  manuscript.readings[reader] = match entry.verdict {
+    none => :in_hand
+    some(:yes) => :liked
+    some(:no) => :disliked
+  }
+}

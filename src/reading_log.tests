@@ -1,0 +1,87 @@
+import ./samples { desk_of }
+
+const header = "manuscript,reader,verdict\n"
+const several_lines = "a cell runs over several lines, so a stray quote may be hiding verdicts"
+
+fn summarize(text: Str) -> List<Text> {
+  readers = desk_of(["Ana 1 90% 30%", "O'Neil 2 80% 10%"], "50%", "1", "1").readers
+  manuscripts = read_manuscripts(text, readers) catch e { return ["line {e.line}: {e.message}"] }
+  manuscripts.map(it => "{it.title}|{it.readings[0].name}|{it.readings[1].name}")
+}
+
+test "each manuscript comes once, where and as it was first mentioned" {
+  expect summarize(
+    "{header}Tin  Orchard,,\nSalt,ana,YES\ntin orchard,o\u{2019}neil,No\n"
+      + "SALT,O'Neil,\nSalt,,\nSalt,\u{200b},\nLow,,"
+  ) == ["Tin Orchard|not_sent|disliked", "Salt|liked|in_hand", "Low|not_sent|not_sent"]
+  expect summarize(header) == []
+}
+
+test "a spreadsheet's export is read as it comes" {
+  text =
+    "\u{feff};;\r\n Verdict;Date;READER;Manuscript\r\n\r\n yes\u{a0};3 May; Ana ;Salt\r\n;;;\r\n"
+  expect summarize(text.replace(";", each(",", ";", "\t", "|"))) == ["Salt|liked|not_sent"]
+}
+
+test "a title is the same however it's typed" {
+  again =
+    each("ZOË'S  WAR", "Zoe\u{308}\u{2019}s\u{a0}War", "Zoë's \u{200b} W\u{ad}ar", "Ｚoë's\tWar")
+  expect summarize("{header}Zoë's War,Ana,yes\n{again},O'Neil,no") == ["Zoë's War|liked|disliked"]
+}
+
+test "but the breaks between its words count, and so do its accents" {
+  (first, second) = each(("A Part", "Apart"), ("Now Here", "No Where"), ("Resume", "Résumé"))
+  expect summarize("{header}{first},Ana,yes\n{second},Ana,no")
+    == ["{first}|liked|not_sent", "{second}|disliked|not_sent"]
+}
+
+test "a bad header is refused" {
+  expect summarize(each("", "Salt,Ana,yes", "manuscript,reader", "manuscript,\"a\nb\""))
+    == ["line 1: the first row must name the columns: manuscript, reader, verdict"]
+  expect summarize("Reader,{header}") == ["line 1: two columns have the same name"]
+}
+
+test "the earliest bad row is reported, with the first of its mistakes" {
+  (row, reason) = each(
+    (",Dee,maybe,x", "a row has a different number of cells than the header"),
+    (",Dee,maybe", "the manuscript has no title"),
+    ("\u{200b},Dee,maybe", "the manuscript has no title"),
+    ("A\u{1b}[2J,Dee,maybe", "the title has a control character in it"),
+    ("Salt,Dee,maybe", "\"Dee\" isn't in the list of readers"),
+    ("Salt,Ána,", "\"Ána\" isn't in the list of readers"),
+    ("Salt,Ana,maybe", "a verdict must be yes or no"),
+    ("Salt,,y", "a verdict must be yes or no"),
+    ("Salt,,no", "the verdict has no reader"),
+    ("SALT,ANA,no", "Salt already has a row for this reader"),
+    ("Salt,O'Neil,no", several_lines),
+    ("Salt,,", several_lines),
+  )
+  expect summarize("notes,{header},Salt,Ana,yes\n\n\"a\nb\",{row}\nshort\n\"")
+    == ["line 4: {reason}"]
+}
+
+test "a second row is refused, whatever either says" {
+  (first, second) = (each("", "yes", "no"), each("", "yes", "no"))
+  expect summarize("{header}Salt,Ana,{first}\nLow,Ana,no\nsalt,A n a,{second}")
+    == ["line 4: Salt already has a row for this reader"]
+}
+
+test "ditto marks don't hide the verdicts between them" {
+  text = "{header.trim()},date\nSalt,Ana,yes,3 May\nLow,Ana,no,\"\nTin,Ana,no,\"\n"
+  expect summarize(text.replace("\n", each("\n", "\r\n"))) == ["line 3: {several_lines}"]
+}
+
+test "nor may a title, a heading or a blank row take several lines" {
+  end = each("\n", "\r\n", "\r")
+  expect summarize("{header}\"Salt{end}Road\",Ana,yes") == ["line 2: {several_lines}"]
+  expect summarize("{header}Salt,Ana,\"yes{end}\"") == ["line 2: {several_lines}"]
+  expect summarize("{header},\"{end}\",") == ["line 2: {several_lines}"]
+  expect summarize("\"my{end}notes\",{header}") == ["line 1: {several_lines}"]
+}
+
+test "a damaged log is read or refused, and never panics" (position: u16, new_byte: u8?) {
+  var input = copy "{header}Salt,Ana,yes\n\"Low\",O'Neil,\nTin,,\n".bytes
+  at = Int(position) % input.size
+  if new_byte is some(byte) { input[at] = byte } else { input.truncate(at) }
+  _ = summarize(input.utf8_lossy())
+}
