@@ -36,6 +36,21 @@ pub fn cheapest(prices: Prices) -> Priced {
   solve(prices, prices.desk.no_opinions(), edit solved)
 }
 
+// Plans for many manuscripts, and solves each set of opinions only once.
+pub type Planner { pub readonly prices: Prices, solved: Solved }
+  claim all_are_best(@prices, @solved)
+
+pub fn Planner.new(take prices: Prices) -> Planner { Planner { prices, solved: Solved() } }
+
+pub fn Planner.cheapest_from(edit self, opinions: [Opinion]) -> Frozen<Plan> {
+  require opinions.size == @prices.desk.readers.size
+  claim @prices == old @prices
+  claim can_follow(@prices.desk, result.value, opinions)
+  claim is_best_at_every_step(@prices, opinions, result.value)
+
+  solve(@prices, opinions, edit @solved).plan
+}
+
 fn solve(prices: Prices, opinions: [Opinion], edit solved: Solved) -> Priced {
   require opinions.size == prices.desk.readers.size
   proved require all_are_best(prices, solved)

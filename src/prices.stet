@@ -6,6 +6,7 @@
 part proofs/prices
 
 import big { Integer }
+import ./chance { Chance }
 import ./desk { Desk, Kind, Opinion, unread_has_ways, ways }
 import ./exact { Ratio, over }
 import ./expected
@@ -183,10 +184,25 @@ pub fn Prices.hours_each(self, cost: Integer) -> Fraction {
   proved require cost.value() >= 0
   claim result.value() == @in_hours(cost.value())
 
-  start = @desk.no_opinions()
-  books = @count_books(:strong, start).add(@count_books(:weak, start))
+  books = @count_all_books(@desk.no_opinions())
   proof sign_follows_value(cost)
   Fraction { numerator: cost, denominator: books.mul(@ticks_per_hour) }
+}
+
+// The chance that a book with these opinions is strong, or none if no book could get them.
+pub fn Prices.chance_strong(self, opinions: [Opinion]) -> Chance? {
+  require opinions.size == @desk.readers.size
+
+  books = @count_all_books(opinions)
+  if books.is_zero() { return none }
+  Chance { fraction: Fraction { numerator: @count_books(:strong, opinions), denominator: books } }
+}
+
+// The books of either kind that have these opinions.
+pub fn Prices.count_all_books(self, opinions: [Opinion]) -> Integer {
+  require opinions.size == @desk.readers.size
+
+  @count_books(:strong, opinions).add(@count_books(:weak, opinions))
 }
 
 fn Prices.count_books(self, kind: Kind, opinions: [Opinion]) -> Integer {

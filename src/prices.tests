@@ -22,3 +22,10 @@ test "thirds and sevenths are priced exactly" {
   desk = desk_of(["Ana 1/3 2/3 1/7"], "1/5", "2.5", "7/9")
   expect quoted_hours(desk, [:liked]) == ["4/45", "1/3", "26/315"]
 }
+
+test "each verdict moves the chance that a book is strong" {
+  prices = Prices.new(two_readers())
+  expect prices.chance_strong([:unread, :unread])?.text() == "10%"
+  expect prices.chance_strong([:disliked, :unread])?.text() == "1.5625%"
+  expect prices.chance_strong([:liked, :liked])?.text() == "8/11"
+}
