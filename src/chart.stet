@@ -9,7 +9,7 @@ import ./notation { states_chance, states_hours }
 import ./outline
 import ./plan { Plan, asks_each_once, with_opinion }
 
-type Row = List<Text>
+pub type Row = List<Text>
 
 pub fn report(desk: Desk) -> Text {
   // Every desk gets a chart. The recursion is one call deep for each reader, and `checked_gcd`
@@ -33,7 +33,7 @@ pub fn report(desk: Desk) -> Text {
   ].join("\n")
 }
 
-fn stakes(desk: Desk) -> Text {
+pub fn stakes(desk: Desk) -> Text {
   "{desk.strong_share} of submissions are strong. "
     + "Losing one costs {desk.lose_hours} h, and advancing a weak one {desk.advance_hours} h.\n"
 }

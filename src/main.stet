@@ -1,4 +1,4 @@
-// who-reads-next READERS --lose HOURS --advance HOURS [--strong SHARE] [--away NAME]...
+// who-reads-next READERS --lose HOURS --advance HOURS [--strong SHARE] [--pile FILE] [--away NAME]
 import cli
 import io
 import system
@@ -8,6 +8,8 @@ import ./chart
 import ./desk { Desk }
 import ./exact { over }
 import ./fraction { Fraction }
+import ./pile
+import ./reading_log
 import ./roster
 
 // Prints the cheapest plan for passing a manuscript among up to eight readers.
@@ -16,12 +18,20 @@ import ./roster
 //   name,hours,likes strong,likes weak
 //   Ana,0.5,90%,30%
 //   Ben,2,4/5,0.1
+//
+// With --pile, it prints each manuscript's next step instead, from a log such as:
+//
+//   manuscript,reader,verdict
+//   Salt Road,Ana,yes
+//   Salt Road,Ben,
+//   Tin Orchard,,
 data Options {
   readers: cli.FileOrDash,
-  lose: Fraction,     // what it costs to reject a strong book
-  advance: Fraction,  // what it costs to advance a weak one
-  strong: Chance?,    // the share of submissions that are strong (50% if you don't say)
-  away: List<Text>,   // a reader who can't be asked
+  lose: Fraction,         // what it costs to reject a strong book
+  advance: Fraction,      // what it costs to advance a weak one
+  strong: Chance?,        // the share of submissions that are strong (50% if you don't say)
+  pile: cli.FileOrDash?,  // the reading log, or - for standard input
+  away: List<Text>,       // a reader who can't be asked
 }
 
 Options is cli.Cli {
@@ -29,6 +39,7 @@ Options is cli.Cli {
   lose as "--lose HOURS",
   advance as "--advance HOURS",
   strong as "--strong SHARE",
+  pile as "--pile FILE",
   away as "--away NAME"
 }
 
@@ -68,6 +79,10 @@ fn main() -> u8 {
   }
 
   options = cli.read<Options>("who-reads-next") catch e { return cli.report(e) }
+  if options.pile is some(log) and log.file() is none and options.readers.file() is none {
+    return complain(2, "the readers and the pile can't both come from standard input")
+  }
+
   contents = io.reader_or_stdin(options.readers.path()).read_all() catch e {
     return complain(2, "{e}")
   }
@@ -85,7 +100,17 @@ fn main() -> u8 {
     advance_hours: options.advance,
   }
 
-  report = chart.report(desk)
+  report = if options.pile is some(file) {
+    log = io.reader_or_stdin(file.path()).read_all() catch e { return complain(2, "{e}") }
+    manuscripts = reading_log.read_manuscripts(log, desk.readers) catch e {
+      return complain(1, "pile line {e.line}: {e.message}")
+    }
+
+    pile.report(desk, manuscripts)
+  } else {
+    chart.report(desk)
+  }
+
   io.with_stdout(add => {
     if options.strong is none { add(assumed_share) }
     add(report)

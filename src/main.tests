@@ -91,3 +91,39 @@ test "someone who isn't listed can't be away" with scenarios {
       == refusal(2, "--away: \"Dee\" isn't in the list of readers")
   })
 }
+
+const log_header = "manuscript,reader,verdict\n"
+
+test "the log comes from a file or from standard input" with scenarios {
+  log = "{log_header}Salt Road,Ana,yes\n"
+  with_tool(() => {
+    write_file("pile.csv", log)
+    outcome = run_command("- {stakes} --pile pile.csv", input: readers)
+    expect outcome.stdout.lines()[3] == "Salt Road   Ben reads  25%"
+    expect run_command("readers.csv {stakes} --pile -", input: log) == outcome
+  })
+}
+
+test "a mistake in the log exits with 1, even about a reader who's away" with scenarios {
+  command = "readers.csv {stakes} --pile pile.csv {each("", "--away Ana")}"
+  with_tool(() => {
+    write_file("pile.csv", "{log_header}Salt Road,Ana,yes\nLow Water,Ana,no\nsalt road,ANA,\n")
+    expect run_command(command)
+      == refusal(1, "pile line 4: Salt Road already has a row for this reader")
+
+    write_file("pile.csv", "{log_header}Salt Road,Ana,yes\nSalt Road,Benn,no\n")
+    expect run_command(command) == refusal(1, "pile line 3: \"Benn\" isn't in the list of readers")
+
+    write_file("pile.csv", concat([log_header, "Salt Road,,\nCaf", [0xe9], ",,\n"]))
+    expect run_command(command) == refusal(1, "pile line 3: the log isn't UTF-8 text")
+  })
+}
+
+test "a log that can't be read exits with 2" with scenarios {
+  with_tool(() => {
+    expect run_command("readers.csv {stakes} --pile x")
+      == refusal(2, "\"x\": no such file or folder")
+    expect run_command("- {stakes} --pile -", input: readers)
+      == refusal(2, "the readers and the pile can't both come from standard input")
+  })
+}

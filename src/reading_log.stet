@@ -19,7 +19,9 @@ type Verdict = yes | no
 // The manuscripts by their titles' identities, in order of first mention.
 type Pile = Map<Text, Manuscript>
 
-pub fn read_manuscripts(text: Str, readers: [Reader]) -> List<Manuscript> {
+pub fn read_manuscripts(contents: [u8], readers: [Reader]) -> List<Manuscript> {
+  text = contents.utf8() else fail problem(first_bad_line(contents), "the log isn't UTF-8 text")
+
   // A cell of several lines is the last of a row's mistakes to be reported, so only the rows that
   // would be skipped are screened for one.
   layout = Layout { columns, screen: line_break_if_blank }
@@ -36,6 +38,11 @@ pub fn read_manuscripts(text: Str, readers: [Reader]) -> List<Manuscript> {
   }
 
   pile.values()
+}
+
+fn first_bad_line(contents: [u8]) -> Int {
+  lines = contents.split('\n').list()
+  1 + (lines.find_where(line => line.utf8() is none) else panic("some line isn't UTF-8"))
 }
 
 // Two stray quotes, such as ditto marks, make one valid cell of all the verdicts between them.

@@ -3,7 +3,7 @@ import ./samples { desk_of }
 const header = "manuscript,reader,verdict\n"
 const several_lines = "a cell runs over several lines, so a stray quote may be hiding verdicts"
 
-fn summarize(text: Str) -> List<Text> {
+fn summarize(text: [u8]) -> List<Text> {
   readers = desk_of(["Ana 1 90% 30%", "O'Neil 2 80% 10%"], "50%", "1", "1").readers
   manuscripts = read_manuscripts(text, readers) catch e { return ["line {e.line}: {e.message}"] }
   manuscripts.map(it => "{it.title}|{it.readings[0].name}|{it.readings[1].name}")
@@ -83,5 +83,5 @@ test "a damaged log is read or refused, and never panics" (position: u16, new_by
   var input = copy "{header}Salt,Ana,yes\n\"Low\",O'Neil,\nTin,,\n".bytes
   at = Int(position) % input.size
   if new_byte is some(byte) { input[at] = byte } else { input.truncate(at) }
-  _ = summarize(input.utf8_lossy())
+  _ = summarize(input)
 }
