@@ -143,7 +143,7 @@ fn ever_asks(plan: Plan, wanted: Size) -> Bool {
 }
 
 // Two places are enough for an average, and a ~ marks one that's been rounded.
-fn hours(amount: Fraction) -> Text {
+pub fn hours(amount: Fraction) -> Text {
   claim states_hours(result, amount.value())
 
   if amount.fits_in(2) { amount.rounded(2) } else { "~{amount.rounded(2)}" }

@@ -1,15 +1,22 @@
-// Writes where each manuscript in the reading log goes next.
+// Writes where each manuscript in the reading log goes next, and what that asks of each reader.
 import unicode
-import ./chart { Row, stakes }
+import ./chart { Row, hours, stakes }
 import ./desk { Desk, Reader }
+import ./fraction { Fraction }
 import ./planner { Planner }
 import ./prices { Prices }
 import ./reading_log { Manuscript }
 import ./routing { Step, next_step, verdicts }
+import ./workload { Workload, workloads }
 
 pub fn report(desk: Desk, manuscripts: [Manuscript]) -> Text {
   var planner = Planner.new(Prices.new(desk))
-  [stakes(desk), unicode.format_table(manuscript_rows(edit planner, manuscripts), [])].join("\n")
+  loads = workloads(edit planner, manuscripts)
+  [
+    stakes(desk),
+    unicode.format_table(manuscript_rows(edit planner, manuscripts), []),
+    unicode.format_table(reader_rows(desk.readers, loads), [:left, :right, :right, :right, :right]),
+  ].join("\n")
 }
 
 fn manuscript_rows(edit planner: Planner, manuscripts: [Manuscript]) -> List<Row> {
@@ -35,4 +42,20 @@ fn describe(step: Step, readers: [Reader]) -> Text {
     :decide(:advance) => "ADVANCE"
     :decide(:reject) => "REJECT"
   }
+}
+
+fn reader_rows(readers: [Reader], loads: [Workload]) -> List<Row> {
+  var rows: List<Row> = [["Reader", "New", "In hand", "Hours now", "Expected hours in all"]]
+  for at, reader in readers {
+    load = loads[at]
+    rows.push([
+      reader.name,
+      "{load.new}",
+      "{load.in_hand}",
+      hours(Fraction.whole(load.new + load.in_hand).times(reader.hours)),
+      hours(load.expected.sum().times(reader.hours)),
+    ])
+  }
+
+  rows
 }
