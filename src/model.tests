@@ -1,9 +1,12 @@
 // Checks the printed chart against SPEC.md and NOTES.md. It types a desk in, follows the chart as a
-// person would, and shares no arithmetic with the program.
+// person would, and shares no arithmetic with the program. It does the same for the pile's tables.
+import big { Integer }
 import random
 import ./away
 import ./chart
 import ./desk { Desk }
+import ./pile
+import ./reading_log
 import ./roster
 import ./samples { number, percent }
 
@@ -145,26 +148,34 @@ fn two_places(top: i128, bottom: i128) -> Text {
   "{hundredths / 100}.{(hundredths % 100).zero_pad(2)}"
 }
 
-// Long division. If an Int divides it, a number whose digits end has fewer than 64 places.
-fn all_places(top: Int, bottom: Int) -> Text? {
+// Long division. If an i128 divides it, a number whose digits end has fewer than 128 places.
+fn all_places(top: i128, bottom: i128) -> Text? {
   var places = "", rest = top % bottom
   while rest != 0 {
-    if places.size == 64 { return none }
-    places.add_int(rest * 10 / bottom)
+    if places.size == 128 { return none }
+    places.add_int(Int(rest * 10 / bottom))
     rest = rest * 10 % bottom
   }
 
   if places == "" { "{top / bottom}" } else { "{top / bottom}.{places}" }
 }
 
-fn reduced(top: Int, bottom: Int) -> Text { "{top / top.gcd(bottom)}/{bottom / top.gcd(bottom)}" }
+fn gcd(a: i128, b: i128) -> i128 {
+  if b == 0 { a } else { gcd(b, a % b) }
+}
+
+fn reduced(top: i128, bottom: i128) -> Text {
+  "{top / gcd(top, bottom)}/{bottom / gcd(top, bottom)}"
+}
 
 // Whatever can be typed as a decimal or a percentage is.
 fn typed_hours(minutes: Int) -> Text { all_places(minutes, 60) else reduced(minutes, 60) }
 
-fn Rate.typed(self) -> Text {
-  if all_places(100 * @part, @whole) is some(digits) { "{digits}%" } else { reduced(@part, @whole) }
+fn typed_chance(part: i128, whole: i128) -> Text {
+  if all_places(100 * part, whole) is some(digits) { "{digits}%" } else { reduced(part, whole) }
 }
+
+fn Rate.typed(self) -> Text { typed_chance(@part, @whole) }
 
 // These books' share of all those of one kind.
 fn Agency.share(self, books: [Book], is_strong: Bool) -> Text {
@@ -172,7 +183,11 @@ fn Agency.share(self, books: [Book], is_strong: Bool) -> Text {
   var whole = 1
   for person in @people { whole *= person.likes(is_strong).whole }
 
-  exact = Rate { part, whole }.typed()
+  described(part, whole)
+}
+
+fn described(part: i128, whole: i128) -> Text {
+  exact = typed_chance(part, whole)
   if exact.ends_with("%") { exact } else { "{exact} (about {two_places(100 * part, whole)}%)" }
 }
 
@@ -365,4 +380,144 @@ test "with readers away, the chart is that of the list without them" (seed: u64,
   absent = names[..5].filter(name => names.find(name) is some(who) and has_bit(gone, who))
   expect chart.report(Desk { ..desk, readers: away.mark(desk.readers, absent) })
     == chart.report(Desk { ..desk, readers: desk.readers.filter(it => not absent.has(it.name)) })
+}
+
+// One row of a reading log.
+data LogRow { title: Text, who: Size? = none, likes: Bool? = none }
+
+// A person's part of the pile. They expect to read for `minutes` over `divisor`.
+data Duty { new: Int = 0, in_hand: Int = 0, minutes: Integer, divisor: Integer }
+
+// Everyone who'd be asked, if this book were the one among `books` and the best steps were taken.
+fn Agency.asked_about(
+  self,
+  book: Book,
+  books: [Book],
+  unread: [Size],
+  edit known: Choices,
+) -> List<Size> {
+  who = names.find(@best_choice(books, unread, edit known).first_step) else return []
+  alike = judged(books, who, has_bit(book.liked_by, who))
+  @asked_about(book, alike, unread.filter(other => other != who), edit known) + [who]
+}
+
+// The step and the chance for one manuscript's rows. It adds the readings to `duties`.
+fn Agency.route(
+  self,
+  rows: [LogRow],
+  present: [Size],
+  edit known: Choices,
+  edit duties: List<Duty>,
+) -> Text {
+  var books = all_books(self)
+  for row in rows {
+    if (row.who, row.likes) is (some(who), some(likes)) { books = judged(books, who, likes) }
+  }
+
+  (part, whole) = (submissions(of_kind(books, true)), submissions(books))
+  if whole == 0 { return "CHECK impossible verdicts" }
+
+  holding = present.filter(who => rows.any(row => row.who == who and row.likes is none))
+  unread = present.filter(who => not rows.any(row => row.who == who))
+  var minutes = List.filled(@people.size, i128(0))
+  for book in books {
+    alike = books.filter(it => holding.all(who => not has_bit(it.liked_by ^ book.liked_by, who)))
+    for who in holding + @asked_about(book, alike, unread, edit known) {
+      minutes[who] += book.submitted * @people[who].time
+    }
+  }
+
+  for who, extra in minutes {
+    edit duty = duties[who]
+    duty.minutes =
+      duty.minutes.mul(Integer.from_i128(whole)).add(duty.divisor.mul(Integer.from_i128(extra)))
+    duty.divisor = duty.divisor.mul(Integer.from_i128(whole))
+    if holding.has(who) { duty.in_hand += 1 }
+  }
+
+  chance = described(part, whole)
+  if not holding.is_empty() {
+    return "with {holding.map(who => names[who]).join(" and ")} {chance}"
+  }
+
+  step = @best_choice(books, unread, edit known).first_step
+  next = names.find(step) else return "{step} {chance}"
+  duties[next].new += 1
+  "{step} reads {chance}"
+}
+
+fn rounded_hours(minutes: Integer, divisor: Integer) -> Text {
+  halves = minutes.mul_int(200).div_rem_floor(divisor.mul_int(60)) else panic("it isn't 0")
+  count = halves.quotient.to_int() else panic("the hours are few")
+  "{if halves.remainder.is_zero() and count % 2 == 0 { "" } else { "~" }}{two_places(count, 200)}"
+}
+
+fn Agency.tables(self, log: [LogRow], present: [Size]) -> List<Text> {
+  var titles = List<Text>(), known = Choices()
+  for row in log { titles.push_unique(row.title) }
+
+  var duties = @people.map(_ => Duty { minutes: Integer.from_int(0), divisor: Integer.from_int(1) })
+  var lines: List<Text> = ["", "Manuscript Next Chance it's strong"]
+  for title in titles {
+    rows = log.filter(row => row.title == title)
+    lines.push("{title} {@route(rows, present, edit known, edit duties)}")
+  }
+
+  lines += ["", "Reader New In hand Hours now Expected hours in all"]
+  for who, Duty { new, in_hand, minutes, divisor } in duties {
+    now = rounded_hours(Integer.from_int((new + in_hand) * @people[who].time), Integer.from_int(1))
+    lines.push("{names[who]} {new} {in_hand} {now} {rounded_hours(minutes, divisor)}")
+  }
+
+  lines
+}
+
+// What the program prints after its opening line.
+fn Agency.printed_tables(self, log: [LogRow], absent: [Size]) -> List<Text> {
+  var file = "manuscript,reader,verdict\n"
+  for row in log {
+    verdict = row.likes.map(likes => if likes { "yes" } else { "no" }) else ""
+    file.add("{row.title},{row.who.map(who => names[who]) else ""},{verdict}\n")
+  }
+
+  var desk = @typed_in()
+  desk.readers = away.mark(desk.readers, absent.map(who => names[who]))
+  pile.report(desk, reading_log.read_manuscripts(file, desk.readers)).lines()[1..].map(squeezed)
+}
+
+fn check_pile(agency: Agency, seed: u64) {
+  var rng = random.new(seed), log = List<LogRow>()
+  everyone = List<Size>.filled_by(agency.people.size, who => who)
+  for book in 0..rng.below(12) {
+    if rng.below(2) == 0 { log.push(LogRow { title: "Book{book}" }) }
+    for who in everyone.filter(_ => rng.below(5) < 2) {
+      likes = if rng.below(3) == 0 { none } else { rng.below(2) == 0 }
+      log.push(LogRow { title: "Book{book}", who, likes })
+    }
+  }
+
+  absent = everyone.filter(_ => rng.below(4) == 0)
+  printed = agency.printed_tables(log, absent)
+  rng.shuffle(edit log)
+  reordered = agency.printed_tables(log, absent)
+  expect reordered.sorted() == printed.sorted()
+  expect reordered == agency.tables(log, everyone.filter(who => not absent.has(who)))
+}
+
+test "the pile's tables are right, in any order of the log" (seed: u64, size: FewReaders) {
+  check_pile(real_agency(seed, size), seed)
+}
+
+test "so they are for eight readers" {
+  set_time_limit(120s)
+  seed = u64(each(0..3))
+  check_pile(real_agency(seed, 8), seed)
+}
+
+test "so they are with ties, and verdicts that can't happen" (
+  people: [RoundPerson; 4],
+  strong: Tenths,
+  seed: u64,
+) {
+  check_pile(round_agency(people, strong, 60, 60), seed)
 }

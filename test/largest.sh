@@ -23,3 +23,26 @@ grep -qx 'Expected hours per manuscript  ~162.42' out
 eight_readers 1234567890123456789012345678901234567891 |
   "$PROGRAM" - --strong 1/3 --lose 2000 --advance 1000 > out
 grep -qxE 'All endings +100% +100%' out
+
+# Ten thousand manuscripts, no two of which have got equally far.
+awk 'BEGIN {
+  print "manuscript,reader,verdict"
+  split("yes,no,", verdicts, ",")
+  for (book = 0; book < 10000; book++) {
+    print "Book " book ",,"
+    state = book * 40503 % 65536
+    for (reader = 1; reader <= 8; reader++) {
+      if (state % 4) print "Book " book ",R" reader "," verdicts[state % 4]
+      state = int(state / 4)
+    }
+  }
+}' > pile.csv
+eight_readers '' | "$PROGRAM" - --strong 50% --lose 1000 --advance 1000 --pile pile.csv > out
+
+# These are from Python's exact fractions too.
+test "$(grep -c '^Book ' out)" = 10000
+test "$(grep -c ADVANCE out)" = 192
+test "$(grep -c REJECT out)" = 141
+grep -qxE 'R1 +158 +2500 +26.58 +~35.20' out
+grep -qxE 'R4 +65 +2499 +102.56 +~142.27' out
+grep -qxE 'R8 +46 +2499 +203.60 +~270.90' out
