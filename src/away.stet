@@ -9,19 +9,21 @@ pub fn mark(readers: [Reader], names: [Text]) -> List<Reader> {
     any reader in readers { is_named(reader, name) }
   }
 
-  // Just those who were named are away, and nothing else about anyone changes.
-  claim if succeeds {
-    result.size == readers.size and every i in 0..readers.size {
-      result[i] == Reader { ..readers[i], is_away: result[i].is_away }
-        and result[i].is_away == any name in names { is_named(readers[i], name) }
-    }
-  }
+  claim if succeeds { are_marked(result, readers, names) }
 
   for name in names {
     if not readers.any(reader => is_named(reader, name)) { fail Unlisted { name } }
   }
 
   readers.map(reader => Reader { ..reader, is_away: names.any(name => is_named(reader, name)) })
+}
+
+// Just those who were named are away, and nothing else about anyone has changed.
+pub spec fn are_marked(marked: [Reader], listed: [Reader], names: [Text]) -> Bool {
+  marked.size == listed.size and every i in 0..listed.size {
+    marked[i] == Reader { ..listed[i], is_away: marked[i].is_away }
+      and marked[i].is_away == any name in names { is_named(listed[i], name) }
+  }
 }
 
 fn is_named(reader: Reader, name: Str) -> Bool { identity(reader.name) == identity(name) }

@@ -5,7 +5,7 @@ import system
 import ./away
 import ./chance { Chance }
 import ./chart
-import ./desk { Desk }
+import ./desk { Desk, Reader }
 import ./exact { over }
 import ./fraction { Fraction }
 import ./pile
@@ -47,33 +47,35 @@ const assumed_share =
   "No --strong was given, so this assumes that half of submissions are strong.\n"
 
 fn main() -> u8 {
-  // The chart is for the readers who were read, and each option is in its right place.
+  // The chart or the tables are for the desk that was entered.
   claim before chart.report(desk) {
     last roster.read_readers returned listed
       and any cli.read<Options>(_, _, _, _, _) returned options {
-        away.mark(listed, options.away) returns readers and desk.readers == readers
+        is_entered(desk, listed, options)
       }
   }
 
-  claim before chart.report(desk) {
-    any cli.read<Options>(_, _, _, _, _) returned options {
-      desk.lose_hours == options.lose
-        and desk.advance_hours == options.advance
-        and if options.strong is some(share) {
-          desk.strong_share == share
-        } else {
-          desk.strong_share.fraction.value() == over(1, 2)
-        }
+  claim before pile.report(desk, _) {
+    last roster.read_readers returned listed
+      and any cli.read<Options>(_, _, _, _, _) returned options {
+        is_entered(desk, listed, options)
+      }
+  }
+
+  claim before pile.report(desk, manuscripts) {
+    any reading_log.read_manuscripts(_, readers) returned logged {
+      readers == desk.readers and manuscripts == logged
     }
   }
 
-  // Apart from --help, a run that succeeds prints the whole chart, and says if it assumed a share.
+  // Apart from --help, a run that succeeds prints the whole of what was asked for.
   claim if result == 0 {
     not (cli.read<Options>(_, _, _, _, _) returned _)
       or any cli.read<Options>(_, _, _, _, _) returned options {
-        warning = if options.strong is none { assumed_share } else { "" }
-        any chart.report(desk) returned report {
-          io.printed() == warning.bytes + report.bytes + away.notice(desk.readers).bytes
+        if options.pile is none {
+          any chart.report(desk) returned report { io.printed() == output(options, desk, report) }
+        } else {
+          any pile.report(desk, _) returned report { io.printed() == output(options, desk, report) }
         }
       }
   }
@@ -120,6 +122,24 @@ fn main() -> u8 {
   }
 
   0
+}
+
+// Whether the desk has the readers who were listed, and each option is in its right place.
+spec fn is_entered(desk: Desk, listed: List<Reader>, options: Options) -> Bool {
+  away.are_marked(desk.readers, listed, options.away)
+    and desk.lose_hours == options.lose
+    and desk.advance_hours == options.advance
+    and if options.strong is some(share) {
+      desk.strong_share == share
+    } else {
+      desk.strong_share.fraction.value() == over(1, 2)
+    }
+}
+
+// It says if it assumed a share, and who's away.
+spec fn output(options: Options, desk: Desk, report: Text) -> [u8] {
+  warning = if options.strong is none { assumed_share } else { "" }
+  warning.bytes + report.bytes + away.notice(desk.readers).bytes
 }
 
 fn complain(exit_code: u8, message: Str) -> u8 {
