@@ -41,6 +41,15 @@ pub proof fn counts_compare(count_a: Int, count_b: Int, unit: Int, a: Ratio, b: 
   claim if count_a == count_b { a.is_exactly(b) }
 }
 
+// And they divide as their counts do.
+pub proof fn counts_divide(count_a: Int, count_b: Int, unit: Int, a: Ratio, b: Ratio) {
+  require over(count_a, unit).is_exactly(a), over(count_b, unit).is_exactly(b)
+  claim (count_b == 0) == (b.top == 0)
+  claim if count_b > 0 {
+    over(count_a, count_b).is_exactly(a.times(over(b.bottom, b.top)))
+  }
+}
+
 pub proof fn factor_cancels(top: Int, bottom: Int, factor: Int, value: Ratio) {
   require factor > 0, over(top * factor, bottom * factor).is_exactly(value)
   claim over(top, bottom).is_exactly(value)

@@ -10,6 +10,15 @@ pub spec fn total_hours(desk: Desk, plan: Plan) -> Ratio {
     .plus(advancing_hours(desk, plan))
 }
 
+// The part of that total that's still to come, for the books that have got these opinions.
+pub spec fn hours_from(desk: Desk, plan: Plan, opinions: [Opinion]) -> Ratio {
+  lost = as_chance(desk, :strong, ways_to(:reject, plan, desk.readers, :strong, opinions))
+  advanced = as_chance(desk, :weak, ways_to(:advance, plan, desk.readers, :weak, opinions))
+  reading_hours(desk, plan, opinions)
+    .plus(share(desk, :strong).times(lost).times(desk.lose_hours.value()))
+    .plus(share(desk, :weak).times(advanced).times(desk.advance_hours.value()))
+}
+
 // Each reading's hours, times the chance that a manuscript gets there.
 pub spec fn reading_hours(desk: Desk, plan: Plan, opinions: [Opinion]) -> Ratio {
   :ask(reader, if_liked, if_disliked) = plan else return over(0, 1)
@@ -38,6 +47,17 @@ pub spec fn chance_to_reach(desk: Desk, opinions: [Opinion]) -> Ratio {
   strong = as_chance(desk, :strong, ways(desk.readers, :strong, opinions))
   weak = as_chance(desk, :weak, ways(desk.readers, :weak, opinions))
   share(desk, :strong).times(strong).plus(share(desk, :weak).times(weak))
+}
+
+// Bayes' rule: of the submissions that get these opinions, the share that's strong.
+pub spec fn chance_strong(desk: Desk, opinions: [Opinion]) -> Ratio {
+  if_strong = as_chance(desk, :strong, ways(desk.readers, :strong, opinions))
+  reach = chance_to_reach(desk, opinions)
+  share(desk, :strong).times(if_strong).times(over(reach.bottom, reach.top))
+}
+
+pub spec fn is_ruled_out(desk: Desk, opinions: [Opinion]) -> Bool {
+  chance_to_reach(desk, opinions).top == 0
 }
 
 // So many ways, out of all the ways to read a book of this kind.

@@ -56,16 +56,16 @@ pub fn Forecast.new(desk: Desk) -> Forecast {
   unread = prices.quote(start)
 
   proof {
-    cost_is_hours(prices, plan)
-    cost_is_hours(prices, :decide(:reject))
-    cost_is_hours(prices, :decide(:advance))
+    cost_is_hours(prices, plan, start)
+    cost_is_hours(prices, :decide(:reject), start)
+    cost_is_hours(prices, :decide(:advance), start)
     reading_is_hours(prices, plan, start)
   }
 
   prove every other: Plan {
     if can_follow(desk, other, start) { beats(total, plan, desk, other) }
   } by {
-    cost_is_hours(prices, other)
+    cost_is_hours(prices, other, start)
     exact.counts_compare(
       best.cost.value(),
       prices.cost(other, start),

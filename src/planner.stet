@@ -134,7 +134,7 @@ spec fn is_priced_right(prices: Prices, opinions: [Opinion], priced: Priced) -> 
     and priced.asks == count_asks(priced.plan.value)
 }
 
-spec fn is_best_at_every_step(prices: Prices, opinions: [Opinion], plan: Plan) -> Bool {
+pub spec fn is_best_at_every_step(prices: Prices, opinions: [Opinion], plan: Plan) -> Bool {
   is_best_from_here(prices, opinions, plan) and match plan {
     :decide(_) => true
     :ask(reader, if_liked, if_disliked) => reader < opinions.size
@@ -151,7 +151,7 @@ spec fn goes_on_best(prices: Prices, opinions: [Opinion], plan: Plan) -> Bool {
     and is_best_at_every_step(prices, opinions.with_item_at(reader, :disliked), if_disliked.value)
 }
 
-spec fn is_best_from_here(prices: Prices, opinions: [Opinion], plan: Plan) -> Bool {
+pub spec fn is_best_from_here(prices: Prices, opinions: [Opinion], plan: Plan) -> Bool {
   every other: Plan {
     if can_follow(prices.desk, other, opinions) { is_as_good(prices, opinions, plan, other) }
   }

@@ -192,7 +192,12 @@ pub fn Prices.hours_each(self, cost: Integer) -> Fraction {
 // The chance that a book with these opinions is strong, or none if no book could get them.
 pub fn Prices.chance_strong(self, opinions: [Opinion]) -> Chance? {
   require opinions.size == @desk.readers.size
+  claim (result is none) == expected.is_ruled_out(@desk, opinions)
+  claim if result is some(chance) {
+    chance.fraction.value().is_exactly(expected.chance_strong(@desk, opinions))
+  }
 
+  proof books_follow_bayes(self, opinions)
   books = @count_all_books(opinions)
   if books.is_zero() { return none }
   Chance { fraction: Fraction { numerator: @count_books(:strong, opinions), denominator: books } }

@@ -16,6 +16,44 @@ proof fn part_of_share(copies: Int, count: Int, all: Int, pile: Int, share: Rati
   claim over(copies * count, pile).is_exactly(share.times(over(count, all)))
 }
 
+proof fn books_are_chances(prices: Prices, opinions: [Opinion]) {
+  claim over(prices.books(:strong, opinions) + prices.books(:weak, opinions), prices.pile())
+    .is_exactly(expected.chance_to_reach(prices.desk, opinions))
+
+  desk = prices.desk
+  (strong, weak) = (ways(desk.readers, :strong, opinions), ways(desk.readers, :weak, opinions))
+  books_are_share(prices, :strong, strong)
+  books_are_share(prices, :weak, weak)
+  exact.counts_add(
+    prices.books(:strong, opinions),
+    prices.books(:weak, opinions),
+    prices.pile(),
+    expected.share(desk, :strong).times(expected.as_chance(desk, :strong, strong)),
+    expected.share(desk, :weak).times(expected.as_chance(desk, :weak, weak)),
+  )
+}
+
+proof fn books_follow_bayes(prices: Prices, opinions: [Opinion]) {
+  spec strong = prices.books(:strong, opinions)
+  spec books = strong + prices.books(:weak, opinions)
+  claim (books == 0) == expected.is_ruled_out(prices.desk, opinions)
+  claim if books > 0 {
+    over(strong, books).is_exactly(expected.chance_strong(prices.desk, opinions))
+  }
+
+  desk = prices.desk
+  strong_ways = ways(desk.readers, :strong, opinions)
+  books_are_share(prices, :strong, strong_ways)
+  books_are_chances(prices, opinions)
+  exact.counts_divide(
+    strong,
+    books,
+    prices.pile(),
+    expected.share(desk, :strong).times(expected.as_chance(desk, :strong, strong_ways)),
+    expected.chance_to_reach(desk, opinions),
+  )
+}
+
 // Spending ticks on some of the pile is spending those hours on that share of submissions.
 proof fn spending(prices: Prices, books: Int, share: Ratio, ticks: Integer, hours: Fraction) {
   require over(books, prices.pile()).is_exactly(share)
@@ -34,17 +72,7 @@ proof fn time_is_hours(prices: Prices, reader: Size, opinions: [Opinion]) {
   claim prices.in_hours(prices.cost_of_time(reader, opinions))
     .is_exactly(reach.times(hours.value()))
 
-  desk = prices.desk
-  (strong, weak) = (ways(desk.readers, :strong, opinions), ways(desk.readers, :weak, opinions))
-  books_are_share(prices, :strong, strong)
-  books_are_share(prices, :weak, weak)
-  exact.counts_add(
-    prices.books(:strong, opinions),
-    prices.books(:weak, opinions),
-    prices.pile(),
-    expected.share(desk, :strong).times(expected.as_chance(desk, :strong, strong)),
-    expected.share(desk, :weak).times(expected.as_chance(desk, :weak, weak)),
-  )
+  books_are_chances(prices, opinions)
   books = prices.books(:strong, opinions) + prices.books(:weak, opinions)
   spending(prices, books, reach, prices.reading_ticks[reader], hours)
 }
@@ -109,20 +137,22 @@ proof fn cost_has_three_parts(prices: Prices, plan: Plan, opinions: [Opinion]) {
 }
 
 // The cost that the planner makes least is the plan's expected hours, in another unit.
-pub proof fn cost_is_hours(prices: Prices, plan: Plan) {
-  claim prices.in_hours(prices.cost(plan, prices.desk.no_opinions()))
-    .is_exactly(expected.total_hours(prices.desk, plan))
+pub proof fn cost_is_hours(prices: Prices, plan: Plan, start: [Opinion]) {
+  require start.size == prices.desk.readers.size
+  claim prices.in_hours(prices.cost(plan, start))
+    .is_exactly(expected.hours_from(prices.desk, plan, start))
 
   desk = prices.desk
-  start = desk.no_opinions()
   lost = prices.decided(:reject, :strong, plan, start)
-  lost_share = expected.share(desk, :strong).times(expected.odds(desk, plan, :reject, :strong))
-  books_are_share(prices, :strong, ways_to(:reject, plan, desk.readers, :strong, start))
+  lost_ways = ways_to(:reject, plan, desk.readers, :strong, start)
+  lost_share = expected.share(desk, :strong).times(expected.as_chance(desk, :strong, lost_ways))
+  books_are_share(prices, :strong, lost_ways)
   spending(prices, lost, lost_share, prices.lose_ticks, desk.lose_hours)
 
   advanced = prices.decided(:advance, :weak, plan, start)
-  advanced_share = expected.share(desk, :weak).times(expected.odds(desk, plan, :advance, :weak))
-  books_are_share(prices, :weak, ways_to(:advance, plan, desk.readers, :weak, start))
+  advanced_ways = ways_to(:advance, plan, desk.readers, :weak, start)
+  advanced_share = expected.share(desk, :weak).times(expected.as_chance(desk, :weak, advanced_ways))
+  books_are_share(prices, :weak, advanced_ways)
   spending(prices, advanced, advanced_share, prices.advance_ticks, desk.advance_hours)
 
   reading_is_hours(prices, plan, start)
@@ -133,7 +163,7 @@ pub proof fn cost_is_hours(prices: Prices, plan: Plan) {
     lost * prices.lose_ticks.value(),
     advanced * prices.advance_ticks.value(),
     expected.reading_hours(desk, plan, start),
-    expected.losing_hours(desk, plan),
-    expected.advancing_hours(desk, plan),
+    lost_share.times(desk.lose_hours.value()),
+    advanced_share.times(desk.advance_hours.value()),
   )
 }
