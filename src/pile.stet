@@ -2,14 +2,21 @@
 import unicode
 import ./chart { Row, hours, stakes }
 import ./desk { Desk, Reader }
+import ./exact { Ratio }
+import ./expected
 import ./fraction { Fraction }
+import ./notation { states_chance }
 import ./planner { Planner }
 import ./prices { Prices }
 import ./reading_log { Manuscript }
-import ./routing { Step, next_step, verdicts }
+import ./routing { Step, is_next_step, next_step, opinions_in, verdicts }
 import ./workload { Workload, workloads }
 
 pub fn report(desk: Desk, manuscripts: [Manuscript]) -> Text {
+  claim before manuscript_rows(planner, given) {
+    planner.prices.desk == desk and given == manuscripts
+  }
+
   var planner = Planner.new(Prices.new(desk))
   loads = workloads(edit planner, manuscripts)
   [
@@ -20,18 +27,49 @@ pub fn report(desk: Desk, manuscripts: [Manuscript]) -> Text {
 }
 
 fn manuscript_rows(edit planner: Planner, manuscripts: [Manuscript]) -> List<Row> {
+  // Under the headings, each manuscript has one row, in order.
+  claim result.size == manuscripts.size + 1
+  claim every i in 0..manuscripts.size { shows(result[i + 1], old planner.prices, manuscripts[i]) }
+
   var rows: List<Row> = [["Manuscript", "Next", "Chance it's strong"]]
-  for manuscript in manuscripts {
-    step = next_step(edit planner, manuscript.readings)
-    chance = planner.prices.chance_strong(verdicts(manuscript.readings))
-    rows.push([
-      manuscript.title,
-      describe(step, planner.prices.desk.readers),
-      chance?.describe() else "impossible verdicts",
-    ])
+  for at, manuscript in manuscripts {
+    invariant planner.prices == old planner.prices, rows.size == at + 1
+    invariant every i in 0..at { shows(rows[i + 1], planner.prices, manuscripts[i]) }
+
+    rows.push(manuscript_row(edit planner, manuscript))
   }
 
   rows
+}
+
+fn manuscript_row(edit planner: Planner, manuscript: Manuscript) -> Row {
+  claim planner.prices == old planner.prices, shows(result, planner.prices, manuscript)
+
+  step = next_step(edit planner, manuscript.readings)
+  chance = planner.prices.chance_strong(verdicts(manuscript.readings))
+  [
+    manuscript.title,
+    describe(step, planner.prices.desk.readers),
+    chance?.describe() else "impossible verdicts",
+  ]
+}
+
+spec fn shows(row: Row, prices: Prices, manuscript: Manuscript) -> Bool {
+  [title, next, chance] = row else return false
+  opinions = opinions_in(manuscript.readings)
+  title == manuscript.title
+    and any step: Step {
+      is_next_step(step, prices, manuscript.readings)
+        and next == describe(step, prices.desk.readers)
+    }
+    and if expected.is_ruled_out(prices.desk, opinions) {
+      chance == "impossible verdicts"
+    } else {
+      any value: Ratio {
+        states_chance(chance, value)
+          and value.is_exactly(expected.chance_strong(prices.desk, opinions))
+      }
+    }
 }
 
 fn describe(step: Step, readers: [Reader]) -> Text {

@@ -20,6 +20,15 @@ type Verdict = yes | no
 type Pile = Map<Text, Manuscript>
 
 pub fn read_manuscripts(contents: [u8], readers: [Reader]) -> List<Manuscript> {
+  // No manuscript comes twice.
+  claim if succeeds {
+    every j in 0..result.size {
+      every i in 0..j {
+        title_identity(result[i].title) != title_identity(result[j].title)
+      }
+    }
+  }
+
   text = contents.utf8() else fail problem(first_bad_line(contents), "the log isn't UTF-8 text")
 
   // A cell of several lines is the last of a row's mistakes to be reported, so only the rows that
@@ -32,6 +41,8 @@ pub fn read_manuscripts(contents: [u8], readers: [Reader]) -> List<Manuscript> {
   people = readers.map(reader => identity(reader.name))
   var pile = Pile()
   while layout.next_row(edit input) is some(row) {
+    invariant is_filed(pile, readers.size)
+
     cells = header.pick_cells(row)
     record(edit pile, read_entry(row.line, cells[0], cells[1], cells[2], people), readers.size)
     if line_break(row) is some(mistake) { fail mistake }
@@ -77,6 +88,29 @@ fn read_entry(line: Int, typed_title: Str, name: Str, word: Str, people: [Text])
 }
 
 fn record(edit pile: Pile, entry: Entry, reader_count: Size) {
+  proved require is_filed(pile, reader_count)
+  claim is_filed(pile, reader_count)
+
+  // Only a second row for a manuscript and a reader is refused.
+  spec key = title_identity(entry.title)
+  claim fails == (entry.reader is some(who) and reading_in(old pile, key, who) != :not_sent)
+
+  // A new manuscript goes last, and the row changes no reading but its own.
+  claim pile.keys()
+    == if (old pile).has(key) { (old pile).keys() } else { (old pile).keys() + [key] }
+  claim if succeeds {
+    every title: Text {
+      every who in 0..reader_count {
+        reading_in(pile, title, who)
+          == if title == key and entry.reader == who {
+            logged(entry)
+          } else {
+            reading_in(old pile, title, who)
+          }
+      }
+    }
+  }
+
   edit manuscript = pile.get_or_insert(title_identity(entry.title), Manuscript {
     title: entry.title,
     readings: List.filled(reader_count, Reading.not_sent),
@@ -92,4 +126,19 @@ fn record(edit pile: Pile, entry: Entry, reader_count: Size) {
     some(:yes) => :liked
     some(:no) => :disliked
   }
+}
+
+spec fn is_filed(pile: Pile, reader_count: Int) -> Bool {
+  every key, manuscript in pile {
+    key == title_identity(manuscript.title) and manuscript.readings.size == reader_count
+  }
+}
+
+spec fn reading_in(pile: Pile, key: Text, reader: Int) -> Reading {
+  manuscript = pile.get(key) else return :not_sent
+  manuscript.readings.get(reader) else :not_sent
+}
+
+spec fn logged(entry: Entry) -> Reading {
+  if entry.verdict is none { :in_hand } else if entry.verdict == :yes { :liked } else { :disliked }
 }
