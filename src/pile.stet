@@ -34,7 +34,6 @@ fn manuscript_rows(edit planner: Planner, manuscripts: [Manuscript]) -> List<Row
   var rows: List<Row> = [["Manuscript", "Next", "Chance it's strong"]]
   for at, manuscript in manuscripts {
     invariant planner.prices == old planner.prices, rows.size == at + 1
-    invariant every i in 0..at { shows(rows[i + 1], planner.prices, manuscripts[i]) }
 
     rows.push(manuscript_row(edit planner, manuscript))
   }

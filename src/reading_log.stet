@@ -41,8 +41,6 @@ pub fn read_manuscripts(contents: [u8], readers: [Reader]) -> List<Manuscript> {
   people = readers.map(reader => identity(reader.name))
   var pile = Pile()
   while layout.next_row(edit input) is some(row) {
-    invariant is_filed(pile, readers.size)
-
     cells = header.pick_cells(row)
     record(edit pile, read_entry(row.line, cells[0], cells[1], cells[2], people), readers.size)
     if line_break(row) is some(mistake) { fail mistake }

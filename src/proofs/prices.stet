@@ -107,6 +107,7 @@ proof fn three_parts_add(prices: Prices, x: Int, y: Int, z: Int, a: Ratio, b: Ra
   require prices.in_hours(z).is_exactly(c)
   claim prices.in_hours(x + y + z).is_exactly(a.plus(b).plus(c))
 
+  // The first two parts are added first.
   exact.counts_add(x, y, prices.one_hour_each(), a, b)
 
   // The third part is added to the sum of the first two.
