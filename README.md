@@ -1,7 +1,8 @@
 # Who Reads It Next
 
 Prints the cheapest plan for passing a manuscript among up to eight imperfect readers: who reads
-next, when to stop, and the exact odds of losing a good book or advancing a weak one.
+next, when to stop, and the exact odds of losing a good book or advancing a weak one. Given the
+reading log, it says where each manuscript in the pile goes next.
 
 ## Running it
 Build it with `stet build`, which writes `tmp/main`. List the readers in a CSV file, as
@@ -42,8 +43,46 @@ the file to read standard input. Without `--strong` it assumes 50%, which is pro
 The plan treats verdicts as independent for a given manuscript. If two readers share their blind
 spots, the real odds are worse than the chart's.
 
-It exits with 1 for a mistake in the list of readers, 2 for a wrong option or a file that can't be
-read, and 3 if the chart couldn't be written. A closed pipe, as after `| head`, ends it with 141.
+It exits with 1 for a mistake in the list of readers or the log, 2 for a wrong option or a file that
+can't be read, and 3 if the output couldn't be written. A closed pipe, as after `| head`, ends it
+with 141.
+
+## Routing the pile
+`--pile FILE` reads the reading log, and `--pile -` takes it from standard input, unless the list
+comes from there. A verdict is `yes` or `no`. A reader with no verdict has the manuscript in hand,
+and a row with neither only lists it. Readings needn't have followed the chart.
+
+    $ cat pile.csv
+    manuscript,reader,verdict
+    Salt Road,Ana,yes
+    Tin Orchard,,
+    Low Water,Ana,no
+    Far Field,Ana,yes
+    Far Field,Ben,
+    $ tmp/main readers.csv --strong 10% --lose 200 --advance 20 --pile pile.csv
+    10% of submissions are strong. Losing one costs 200 h, and advancing a weak one 20 h.
+
+    Manuscript   Next       Chance it's strong
+    Salt Road    Ben reads  25%
+    Tin Orchard  Ana reads  10%
+    Low Water    REJECT     1.5625%
+    Far Field    with Ben   25%
+
+    Reader  New  In hand  Hours now  Expected hours in all
+    Ana       1        0       0.50                   0.50
+    Ben       1        1       4.00                   4.72
+
+`CHECK` marks a manuscript whose verdicts the desk's numbers rule out, and it adds to nobody's
+hours. "Hours now" are for what's new and what's in hand. The last column adds what each can expect
+to read after those, until the whole pile is decided.
+
+A manuscript may have only one row for each reader. **No cell of the log may run over several
+lines,** even in a column that's ignored, since two ditto marks (") would make one cell of all the
+verdicts between them. Ten thousand manuscripts and eight readers take about a second.
+
+## Readers who are away
+`--away NAME` may be repeated. Those readers are never asked, and what they have in hand is taken
+back, but their verdicts stand. Without `--pile`, you get the chart for the list without them.
 
 ## What's proved
 **What's typed**
@@ -55,23 +94,34 @@ read, and 3 if the chart couldn't be written. A closed pipe, as after `| head`, 
   and no two names count as the same.
 - Once the options have been read, the two costs and the share each reach their own place. Which
   option is read as which is only tested.
+- Just the readers whom `--away` names are away, and a name that isn't listed is refused.
+- Once a row of the log has been read, it sets its own reader's reading of its own manuscript and no
+  other, and a second row for the two is refused. A new title goes last, and none comes twice.
 
-**The plan,** for any desk
-- Nobody reads the same manuscript twice, and every route ends in a decision.
+**The plan,** for any desk, among the readers who aren't away
+- Nobody reads the same manuscript twice or while they're away, and every route ends in a decision.
 - No plan that asks each reader at most once takes fewer expected hours, so it's never worse than
   deciding unread.
 - Every reading lowers those hours: any plan with fewer readings in its chart takes strictly more.
 - At every step, a tie goes to fewer readings, then to advancing or to the reader who's listed first.
 - The chances of all endings add to exactly one, for strong and for weak submissions.
 
-**What's printed,** as far as the cells of the three tables
+**The pile,** once the log has been read
+- Each manuscript has one row, with its title, its step and the exact chance that it's strong.
+- The step is to check if and only if its verdicts can't happen. Otherwise it waits for just those
+  who have it in hand and aren't away, if there are any.
+- Nobody is sent a manuscript that they've read or have in hand, or while they're away.
+- Each new reading or decision begins a plan that no other beats in expected hours from there. It's
+  the chart's own step wherever the verdicts followed the chart, with the same readers away.
+
+**What's printed,** as far as the cells of the chart's three tables
 - The routes show each step of that plan once. Beside each ending is the exact product of its
   verdicts' chances, in the column that's headed with that kind of book.
 - The odds of losing a strong book or advancing a weak one are the exact sums of those endings.
 - The expected hours are that plan's, and so is each of their three parts. They're rounded to two
   places, halves up, with a ~ if and only if that changed them.
-- Apart from `--help`, a run that exits with 0 has written the whole chart that it made, after a
-  warning if it assumed the strong share.
+- Apart from `--help`, a run that exits with 0 has written the whole chart that it made, or with
+  `--pile` both tables, after a warning if it assumed the strong share.
 
 Working out the chart for a desk always finishes, and doesn't panic, given enough memory and stack.
 This all has one condition: the library's greatest common divisor isn't proved, so each time that a
@@ -86,7 +136,13 @@ hours are (`ways` in `src/desk.stet`, and `src/expected.stet`), and what the rou
   a name's spaces, and which spellings of a name count as the same. So is that none of this panics.
 - Laying the tables out as a chart, and the sentences above and below them. So is the choice between
   a percentage and a fraction in lowest terms.
+- Reading a log row's title, reader and verdict, and the log's other refusals.
+- The words for each step, the whole table of readers, and that reordering the log changes no step,
+  chance or hours. So is that routing the pile finishes, and doesn't panic.
+- That the chart with readers away is, to the letter, that of the list without them.
 
 `src/model.tests` types in desks of up to eight readers, with parts of an hour, rates from counts and
 many ties. It follows the printed chart, and checks every line against arithmetic of its own. Up to
 three readers, it also compares the cost with that of every possible plan.
+It checks the pile's tables in the same way, on shuffled logs with readers away, and
+`test/largest.sh` runs ten thousand manuscripts through the built program.

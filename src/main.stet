@@ -30,7 +30,7 @@ data Options {
   lose: Fraction,         // what it costs to reject a strong book
   advance: Fraction,      // what it costs to advance a weak one
   strong: Chance?,        // the share of submissions that are strong (50% if you don't say)
-  pile: cli.FileOrDash?,  // the reading log, or - for standard input
+  pile: cli.FileOrDash?,  // the reading log
   away: List<Text>,       // a reader who can't be asked
 }
 
