@@ -1,9 +1,10 @@
 # Notes
 
 ## Open questions
-- **Which mistake in a log is "the first"?** It's taken to be the one on the earliest row, and the
-  ticket's order only chooses among that row's mistakes. The alternative is to report a bad title
-  on line 90 ahead of an unlisted reader on line 2. The same logs are refused either way.
+- **In what order does `--spread` deal the tied manuscripts?** The ticket doesn't say, and its cases
+  list their titles alphabetically. They're dealt by title, since the log's order would break rule
+  10: sorting the log would change who reads what. So in a log that isn't sorted, the readers may
+  not seem to take turns down the table.
 
 ## Rules that must always hold
 1. No other way of passing a manuscript among these readers costs less, on average, than the chart.
@@ -15,8 +16,11 @@
 7. The expected hours that are shown, and each of their parts, are those of the chart.
 8. Nobody is sent a manuscript that they've read, or while they're away.
 9. Each new reading or decision for the pile begins a cheapest plan, and is the chart's own step
-   wherever the verdicts followed the chart.
+   wherever the verdicts followed the chart. With `--spread`, a reading may go to another reader
+   than the chart names, but only to one who ties.
 10. Every manuscript appears exactly once, and reordering the log changes no step, chance or hours.
+11. `--spread` changes only who gets a new reading, and the readers' totals. Every decision, chance,
+    `CHECK` and reading in hand stays as it was.
 
 ## Other rules
 - Of equally cheap plans, the one with the fewest readings in its chart wins. After that a tie goes
@@ -45,8 +49,14 @@
   run of spaces is one break, and an invisible character, such as a zero-width space, is none.
 - In the log, a reader's cell with only invisible characters is empty. Any number of rows may list a
   manuscript without a reader.
+- The mistake that's reported in a log is on its earliest bad row.
 - A row's mistakes are looked for in this order: its width, its title, an unlisted reader, another
   verdict than yes or no, a verdict without a reader, a second row for that manuscript and reader
   (even one who's away), and a cell of several lines. The last also refuses a header or a blank row.
   The line that's given is the row's first. A log that isn't UTF-8 is refused before any of these.
-- `-` for both files is refused first. Then the list is checked, then `--away`, and then the log.
+- `--spread` without `--pile`, or `-` for both files, is refused first. Then the list is checked,
+  then `--away`, and then the log.
+- Readers tie for a manuscript when only their place in the list would choose between them. So one
+  whose plan is as cheap, but has more readings in its chart, doesn't tie.
+- `--spread` deals by title as titles are matched, so case doesn't count. They're compared a
+  character at a time, in Unicode's order, so `Book 10` comes before `Book 2`.
