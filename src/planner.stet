@@ -51,6 +51,25 @@ pub fn Planner.cheapest_from(edit self, opinions: [Opinion]) -> Frozen<Plan> {
   solve(@prices, opinions, edit @solved).plan
 }
 
+// The readers between whom only the list's order would choose, in that order. There are none if
+// it's best to decide.
+pub fn Planner.tied_readers(edit self, opinions: [Opinion]) -> List<Size> {
+  require opinions.size == @prices.desk.readers.size
+
+  best = solve(@prices, opinions, edit @solved)
+  quote = @prices.quote(opinions)
+  var tied = List<Size>()
+  for reader, opinion in opinions {
+    if opinion != :unread or @prices.desk.readers[reader].is_away { continue }
+    liked = solve(@prices, with_opinion(opinions, reader, :liked), edit @solved)
+    disliked = solve(@prices, with_opinion(opinions, reader, :disliked), edit @solved)
+    rival = consult(reader, quote.readings[reader], liked, disliked)
+    if rival.cost.compare(best.cost) == 0 and rival.asks == best.asks { tied.push(reader) }
+  }
+
+  tied
+}
+
 fn solve(prices: Prices, opinions: [Opinion], edit solved: Solved) -> Priced {
   require opinions.size == prices.desk.readers.size
   proved require all_are_best(prices, solved)
@@ -77,11 +96,7 @@ fn solve(prices: Prices, opinions: [Opinion], edit solved: Solved) -> Priced {
     disliked = solve(prices, with_opinion(opinions, reader, :disliked), edit solved)
     proof asks_are_few(liked.plan.value, opinions.with_item_at(reader, :liked), max_readers)
     proof asks_are_few(disliked.plan.value, opinions.with_item_at(reader, :disliked), max_readers)
-    best = better(best, Priced {
-      plan: Frozen.of(Plan.ask(reader, liked.plan, disliked.plan)),
-      cost: quote.readings[reader].add(liked.cost).add(disliked.cost),
-      asks: 1 + liked.asks + disliked.asks,
-    })
+    best = better(best, consult(reader, quote.readings[reader], liked, disliked))
   }
 
   solved[opinions] = best
@@ -90,6 +105,14 @@ fn solve(prices: Prices, opinions: [Opinion], edit solved: Solved) -> Priced {
 
 fn stop(decision: Decision, take cost: Integer) -> Priced {
   Priced { plan: Frozen.of(Plan.decide(decision)), cost, asks: 0 }
+}
+
+fn consult(reader: Size, reading_cost: Integer, liked: Priced, disliked: Priced) -> Priced {
+  Priced {
+    plan: Frozen.of(Plan.ask(reader, liked.plan, disliked.plan)),
+    cost: reading_cost.add(liked.cost).add(disliked.cost),
+    asks: 1 + liked.asks + disliked.asks,
+  }
 }
 
 // The cheaper plan, or else the one that asks less, or else the first. Comparing costs alone would

@@ -54,3 +54,37 @@ test "nobody reads if there's no doubt" {
   expect plan_for(desk_of(["Ana 0 90% 10%"], "0%", "20", "20")) == reject()
   expect plan_for(desk_of(["Ana 0 90% 10%"], "100%", "20", "20")) == advance()
 }
+
+fn tied_for(desk: Desk, opinions: [Opinion]) -> List<Size> {
+  var planner = Planner.new(Prices.new(desk))
+  planner.tied_readers(opinions)
+}
+
+test "readers who are alike tie, unless they've read it or are away" {
+  var desk = desk_of(["Ana 0.5 90% 30%", "Ben 0.5 90% 30%", "Cy 0.5 90% 30%"], "10%", "200", "20")
+  expect tied_for(desk, [:unread, :unread, :unread]) == [0, 1, 2]
+  expect tied_for(desk, [:unread, :liked, :unread]) == [0, 2]
+  desk.readers[0].is_away = true
+  expect tied_for(desk, [:unread, :unread, :unread]) == [1, 2]
+}
+
+test "readers with different numbers tie only if their plans cost exactly the same" {
+  for (ben, tied) in [
+    ("Ben 3 90% 10%", "[0, 1]"),
+    ("Ben 3.000000000000000000001 90% 10%", "[0]"),
+    ("Ben 2.999999999999999999999 90% 10%", "[1]"),
+  ] {
+    desk = desk_of(["Ana 1 80% 20%", ben], "50%", "20", "20")
+    expect "{tied_for(desk, [:unread, :unread])}" == tied
+  }
+}
+
+test "a reader whose plan is as cheap but has more readings doesn't tie" {
+  desk = desk_of([each("Ana 0 50% 0%", "Idle 0 50% 50%"), "Ben 0 100% 0%"], "50%", "20", "20")
+  expect tied_for(desk, [:unread, :unread]) == [1]
+}
+
+test "nobody ties for a reading that only breaks even" {
+  desk = desk_of(["Ana 5 100% 0%", "Ben 5 100% 0%"], "50%", "10", "20")
+  expect tied_for(desk, [:unread, :unread]).is_empty()
+}
