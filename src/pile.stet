@@ -9,58 +9,57 @@ import ./notation { states_chance }
 import ./planner { Planner }
 import ./prices { Prices }
 import ./reading_log { Manuscript }
-import ./routing { Step, is_next_step, next_step, opinions_in, verdicts }
+import ./routing { Step, are_next_steps, next_steps, opinions_in, verdicts }
 import ./workload { Workload, workloads }
 
 pub fn report(desk: Desk, manuscripts: [Manuscript]) -> Text {
-  claim before manuscript_rows(planner, given) {
-    planner.prices.desk == desk and given == manuscripts
+  claim before manuscript_rows(prices, given, steps) {
+    prices.desk == desk and given == manuscripts and are_next_steps(steps, prices, manuscripts)
   }
 
   var planner = Planner.new(Prices.new(desk))
-  loads = workloads(edit planner, manuscripts)
+  steps = next_steps(edit planner, manuscripts)
+  loads = workloads(edit planner, manuscripts, steps)
   [
     stakes(desk),
-    unicode.format_table(manuscript_rows(edit planner, manuscripts), []),
+    unicode.format_table(manuscript_rows(planner.prices, manuscripts, steps), []),
     unicode.format_table(reader_rows(desk.readers, loads), [:left, :right, :right, :right, :right]),
   ].join("\n")
 }
 
-fn manuscript_rows(edit planner: Planner, manuscripts: [Manuscript]) -> List<Row> {
+fn manuscript_rows(prices: Prices, manuscripts: [Manuscript], steps: [Step]) -> List<Row> {
+  require steps.size == manuscripts.size
+
   // Under the headings, each manuscript has one row, in order.
   claim result.size == manuscripts.size + 1
-  claim every i in 0..manuscripts.size { shows(result[i + 1], old planner.prices, manuscripts[i]) }
+  claim every i in 0..manuscripts.size { shows(result[i + 1], prices, manuscripts[i], steps[i]) }
 
   var rows: List<Row> = [["Manuscript", "Next", "Chance it's strong"]]
   for at, manuscript in manuscripts {
-    invariant planner.prices == old planner.prices, rows.size == at + 1
+    invariant rows.size == at + 1
 
-    rows.push(manuscript_row(edit planner, manuscript))
+    rows.push(manuscript_row(prices, manuscript, steps[at]))
   }
 
   rows
 }
 
-fn manuscript_row(edit planner: Planner, manuscript: Manuscript) -> Row {
-  claim planner.prices == old planner.prices, shows(result, planner.prices, manuscript)
+fn manuscript_row(prices: Prices, manuscript: Manuscript, step: Step) -> Row {
+  claim shows(result, prices, manuscript, step)
 
-  step = next_step(edit planner, manuscript.readings)
-  chance = planner.prices.chance_strong(verdicts(manuscript.readings))
+  chance = prices.chance_strong(verdicts(manuscript.readings))
   [
     manuscript.title,
-    describe(step, planner.prices.desk.readers),
+    describe(step, prices.desk.readers),
     chance?.describe() else "impossible verdicts",
   ]
 }
 
-spec fn shows(row: Row, prices: Prices, manuscript: Manuscript) -> Bool {
+spec fn shows(row: Row, prices: Prices, manuscript: Manuscript, step: Step) -> Bool {
   [title, next, chance] = row else return false
   opinions = opinions_in(manuscript.readings)
   title == manuscript.title
-    and any step: Step {
-      is_next_step(step, prices, manuscript.readings)
-        and next == describe(step, prices.desk.readers)
-    }
+    and next == describe(step, prices.desk.readers)
     and if expected.is_ruled_out(prices.desk, opinions) {
       chance == "impossible verdicts"
     } else {

@@ -7,10 +7,20 @@ import ./expected { hours_from, is_ruled_out }
 import ./plan { Decision, Plan, can_follow }
 import ./planner { Planner, cheapest, is_best_at_every_step, is_best_from_here }
 import ./prices { Prices, cost_is_hours }
-import ./reading_log { Reading }
+import ./reading_log { Manuscript, Reading }
 
 // A reader is a position in the desk's list.
 pub type Step = check | wait(holders: List<Size>) | send(reader: Size) | decide(Decision)
+
+pub fn next_steps(edit planner: Planner, manuscripts: [Manuscript]) -> List<Step> {
+  claim planner.prices == old planner.prices
+  claim are_next_steps(result, planner.prices, manuscripts)
+
+  var steps = List<Step>()
+  for manuscript in manuscripts { steps.push(next_step(edit planner, manuscript.readings)) }
+
+  steps
+}
 
 pub fn next_step(edit planner: Planner, readings: [Reading]) -> Step {
   require readings.size == planner.prices.desk.readers.size
@@ -59,6 +69,11 @@ fn holders(readers: [Reader], readings: [Reading]) -> List<Size> {
   }
 
   holding
+}
+
+pub spec fn are_next_steps(steps: [Step], prices: Prices, manuscripts: [Manuscript]) -> Bool {
+  steps.size == manuscripts.size
+    and every i in 0..steps.size { is_next_step(steps[i], prices, manuscripts[i].readings) }
 }
 
 // The step is the first of these that applies: checking, waiting, and the best plan's first.

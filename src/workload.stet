@@ -3,7 +3,7 @@ import big { Integer }
 import ./fraction { Fraction }
 import ./planner { Planner }
 import ./reading_log { Manuscript, Reading }
-import ./routing { next_step, verdicts }
+import ./routing { Step, next_step, verdicts }
 import ./total { Total }
 
 // These all count manuscripts, and `expected` includes the other two.
@@ -13,17 +13,27 @@ pub data Workload { new: Size = 0, in_hand: Size = 0, expected: Total = Total.ne
 type Counted = Map<List<Reading>, List<Integer>>
 
 // One for each reader, in the list's order.
-pub fn workloads(edit planner: Planner, manuscripts: [Manuscript]) -> List<Workload> {
+pub fn workloads(
+  edit planner: Planner,
+  manuscripts: [Manuscript],
+  steps: [Step],
+) -> List<Workload> {
+  require steps.size == manuscripts.size
+
   var loads = List.filled(planner.prices.desk.readers.size, Workload {}), counted = Counted()
-  for manuscript in manuscripts {
-    match next_step(edit planner, manuscript.readings) {
+  for at, manuscript in manuscripts {
+    var readings = copy manuscript.readings
+    match steps[at] {
       :check | :decide(_) => continue
       :wait(holders) => for reader in holders { loads[reader].in_hand += 1 }
-      :send(reader) => loads[reader].new += 1
+      :send(reader) => {
+        loads[reader].new += 1
+        readings[reader] = :in_hand  // Its plan goes on from whoever was given it.
+      }
     }
 
-    books = planner.prices.count_all_books(verdicts(manuscript.readings))
-    for reader, count in count_readings(edit planner, manuscript.readings, edit counted) {
+    books = planner.prices.count_all_books(verdicts(readings))
+    for reader, count in count_readings(edit planner, readings, edit counted) {
       loads[reader].expected.add(Fraction { numerator: count, denominator: copy books })
     }
   }
