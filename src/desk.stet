@@ -38,6 +38,10 @@ pub fn Reader.likes(self, kind: Kind) -> Chance {
   }
 }
 
+pub fn Reader.hours_for(self, manuscripts: Size) -> Fraction {
+  Fraction.whole(manuscripts).times(@hours)
+}
+
 // Chances are counted in equally likely ways. A reader who likes 17/20 of strong books has 20 ways
 // to read one, and likes it in 17. Verdicts are independent, so the readers' ways multiply.
 pub spec fn ways(readers: [Reader], kind: Kind, opinions: [Opinion]) -> Int {

@@ -79,6 +79,11 @@ pub fn Fraction.times(self, other: Fraction) -> Fraction {
   }
 }
 
+// Below 0 if this is the smaller number, and 0 if they're the same.
+pub fn Fraction.compare(self, other: Fraction) -> Int {
+  @numerator.mul(other.denominator).compare(other.numerator.mul(@denominator))
+}
+
 // As in "2/3".
 pub fn Fraction.lowest_terms(self) -> Text {
   claim says(number_in(result), @value()), is_bare_number(result)

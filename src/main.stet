@@ -1,4 +1,5 @@
-// who-reads-next READERS --lose HOURS --advance HOURS [--strong SHARE] [--pile FILE] [--away NAME]
+// who-reads-next READERS --lose HOURS --advance HOURS [--strong SHARE] [--away NAME]
+//   [--pile FILE [--spread]]
 import cli
 import io
 import system
@@ -31,6 +32,7 @@ data Options {
   advance: Fraction,      // what it costs to advance a weak one
   strong: Chance?,        // the share of submissions that are strong (50% if you don't say)
   pile: cli.FileOrDash?,  // the reading log
+  spread: Bool,           // with --pile, share new readings among readers who tie
   away: List<Text>,       // a reader who can't be asked
 }
 
@@ -55,14 +57,14 @@ fn main() -> u8 {
       }
   }
 
-  claim before pile.report(desk, _) {
+  claim before pile.report(desk, _, _) {
     last roster.read_readers returned listed
       and any cli.read<Options>(_, _, _, _, _) returned options {
         is_entered(desk, listed, options)
       }
   }
 
-  claim before pile.report(desk, manuscripts) {
+  claim before pile.report(desk, manuscripts, _) {
     any reading_log.read_manuscripts(_, readers) returned logged {
       readers == desk.readers and manuscripts == logged
     }
@@ -75,12 +77,15 @@ fn main() -> u8 {
         if options.pile is none {
           any chart.report(desk) returned report { io.printed() == output(options, desk, report) }
         } else {
-          any pile.report(desk, _) returned report { io.printed() == output(options, desk, report) }
+          any pile.report(desk, _, _) returned report {
+            io.printed() == output(options, desk, report)
+          }
         }
       }
   }
 
   options = cli.read<Options>("who-reads-next") catch e { return cli.report(e) }
+  if options.spread and options.pile is none { return complain(2, "--spread needs --pile") }
   if options.pile is some(log) and log.file() is none and options.readers.file() is none {
     return complain(2, "the readers and the pile can't both come from standard input")
   }
@@ -108,7 +113,7 @@ fn main() -> u8 {
       return complain(1, "pile line {e.line}: {e.message}")
     }
 
-    pile.report(desk, manuscripts)
+    pile.report(desk, manuscripts, options.spread)
   } else {
     chart.report(desk)
   }

@@ -482,7 +482,9 @@ fn Agency.printed_tables(self, log: [LogRow], absent: [Size]) -> List<Text> {
 
   var desk = @typed_in()
   desk.readers = away.mark(desk.readers, absent.map(who => names[who]))
-  pile.report(desk, reading_log.read_manuscripts(file, desk.readers)).lines()[1..].map(squeezed)
+  pile.report(desk, reading_log.read_manuscripts(file, desk.readers), false)
+    .lines()[1..]
+    .map(squeezed)
 }
 
 fn check_pile(agency: Agency, seed: u64) {

@@ -4,21 +4,24 @@ import ./chart { Row, hours, stakes }
 import ./desk { Desk, Reader }
 import ./exact { Ratio }
 import ./expected
-import ./fraction { Fraction }
 import ./notation { states_chance }
 import ./planner { Planner }
 import ./prices { Prices }
 import ./reading_log { Manuscript }
 import ./routing { Step, are_next_steps, next_steps, opinions_in, verdicts }
+import ./spread { spread_ties }
 import ./workload { Workload, workloads }
 
-pub fn report(desk: Desk, manuscripts: [Manuscript]) -> Text {
+pub fn report(desk: Desk, manuscripts: [Manuscript], is_spread: Bool) -> Text {
   claim before manuscript_rows(prices, given, steps) {
-    prices.desk == desk and given == manuscripts and are_next_steps(steps, prices, manuscripts)
+    prices.desk == desk
+      and given == manuscripts
+      and (is_spread or are_next_steps(steps, prices, manuscripts))
   }
 
   var planner = Planner.new(Prices.new(desk))
-  steps = next_steps(edit planner, manuscripts)
+  var steps = next_steps(edit planner, manuscripts)
+  if is_spread { spread_ties(edit planner, manuscripts, edit steps) }
   loads = workloads(edit planner, manuscripts, steps)
   [
     stakes(desk),
@@ -88,7 +91,7 @@ fn reader_rows(readers: [Reader], loads: [Workload]) -> List<Row> {
       reader.name,
       "{load.new}",
       "{load.in_hand}",
-      hours(Fraction.whole(load.new + load.in_hand).times(reader.hours)),
+      hours(reader.hours_for(load.new + load.in_hand)),
       hours(load.expected.sum().times(reader.hours)),
     ])
   }
