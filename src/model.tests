@@ -94,7 +94,8 @@ fn Agency.every_plans_cost(self, books: [Book], unread: [Size]) -> List<i128> {
 }
 
 // A plan's first step, as the chart words it, with the cost and the readings of the whole plan.
-data Choice { first_step: Text, cost: i128, readings: Int }
+// The best one also has everyone who could begin a plan with the same two.
+data Choice { first_step: Text, cost: i128, readings: Int, tied: List<Size> = [] }
 
 // The books on a route are told from those on any other by their least and greatest `liked_by`.
 type Choices = Map<(Int, Int), Choice>
@@ -122,8 +123,10 @@ fn Agency.best_choice(self, books: [Book], unread: [Size], edit known: Choices) 
   }
 
   choices.sort_by(choice => (choice.cost, choice.readings))
-  known[route] = choices[0]
-  choices[0]
+  level = choices.filter(it => (it.cost, it.readings) == (choices[0].cost, choices[0].readings))
+  best = Choice { ..choices[0], tied: level.filter_map(it => names.find(it.first_step)) }
+  known[route] = best
+  best
 }
 
 fn squeezed(line: Str) -> Text { line.words().list().join(" ") }
@@ -361,8 +364,8 @@ test "the same holds for seven and eight readers, on charts of many readings" {
 }
 
 // Readers who are alike, free, perfect or useless, with even stakes, tie at all depths of a chart.
-test "every step breaks its ties by the rules" {
-  kinds = [
+fn tying_kinds() -> List<Person> {
+  [
     Person { time: 60, likes_strong: rate(3, 4), likes_weak: rate(1, 4) },
     Person { time: 0, likes_strong: rate(3, 4), likes_weak: rate(1, 4) },
     Person { time: 60, likes_strong: rate(1, 4), likes_weak: rate(3, 4) },
@@ -370,7 +373,10 @@ test "every step breaks its ties by the rules" {
     Person { time: 60, likes_strong: rate(1, 2), likes_weak: rate(0, 1) },
     Person { time: 600, likes_strong: rate(1, 1), likes_weak: rate(0, 1) },
   ]
+}
 
+test "every step breaks its ties by the rules" {
+  kinds = tying_kinds()
   people: List<Person> = [each(kinds), each(kinds), each(kinds), kinds[0]]
   _ = check(Agency { people, strong: rate(1, 2), lose: 60 * 64, advance: 60 * 64 })
 }
@@ -401,28 +407,35 @@ fn Agency.asked_about(
   @asked_about(book, alike, unread.filter(other => other != who), edit known) + [who]
 }
 
-// The step and the chance for one manuscript's rows. It adds the readings to `duties`.
-fn Agency.route(
-  self,
-  rows: [LogRow],
-  present: [Size],
-  edit known: Choices,
-  edit duties: List<Duty>,
-) -> Text {
+fn Agency.books_like(self, rows: [LogRow]) -> List<Book> {
   var books = all_books(self)
   for row in rows {
     if (row.who, row.likes) is (some(who), some(likes)) { books = judged(books, who, likes) }
   }
 
+  books
+}
+
+// The step and the chance for one manuscript's rows. It adds the readings to `duties`.
+fn Agency.route(
+  self,
+  rows: [LogRow],
+  present: [Size],
+  dealt_to: Size?,
+  edit known: Choices,
+  edit duties: List<Duty>,
+) -> Text {
+  books = @books_like(rows)
   (part, whole) = (submissions(of_kind(books, true)), submissions(books))
   if whole == 0 { return "CHECK impossible verdicts" }
 
   holding = present.filter(who => rows.any(row => row.who == who and row.likes is none))
-  unread = present.filter(who => not rows.any(row => row.who == who))
+  first = present.filter(who => holding.has(who) or dealt_to == who)
+  unread = present.filter(who => not first.has(who) and not rows.any(row => row.who == who))
   var minutes = List.filled(@people.size, i128(0))
   for book in books {
-    alike = books.filter(it => holding.all(who => not has_bit(it.liked_by ^ book.liked_by, who)))
-    for who in holding + @asked_about(book, alike, unread, edit known) {
+    alike = books.filter(it => first.all(who => not has_bit(it.liked_by ^ book.liked_by, who)))
+    for who in first + @asked_about(book, alike, unread, edit known) {
       minutes[who] += book.submitted * @people[who].time
     }
   }
@@ -440,10 +453,39 @@ fn Agency.route(
     return "with {holding.map(who => names[who]).join(" and ")} {chance}"
   }
 
-  step = @best_choice(books, unread, edit known).first_step
+  step = dealt_to.map(who => names[who]) else @best_choice(books, unread, edit known).first_step
   next = names.find(step) else return "{step} {chance}"
   duties[next].new += 1
   "{step} reads {chance}"
+}
+
+fn Agency.no_duties(self) -> List<Duty> {
+  @people.map(_ => Duty { minutes: Integer.from_int(0), divisor: Integer.from_int(1) })
+}
+
+// Who is given each title that people tie for.
+fn Agency.deal(self, log: [LogRow], present: [Size], edit known: Choices) -> Map<Text, Size> {
+  var duties = @no_duties(), ties = Map<Text, List<Size>>()
+  for title in Set.of(log.map(row => row.title)).keys().sorted() {
+    rows = log.filter(row => row.title == title)
+    unread = present.filter(who => not rows.any(row => row.who == who))
+    var alone = copy duties
+    if @route(rows, present, none, edit known, edit alone).contains(" reads ") {
+      tied = @best_choice(@books_like(rows), unread, edit known).tied
+      if tied.size > 1 { ties[title] = tied }
+    }
+
+    if not ties.has(title) { duties = alone }
+  }
+
+  var counts = duties.map(duty => duty.new + duty.in_hand), dealt = Map<Text, Size>()
+  for title, tied in ties {
+    next = tied.sorted_by(who => (counts[who] * @people[who].time, counts[who], who))[0]
+    dealt[title] = next
+    counts[next] += 1
+  }
+
+  dealt
 }
 
 fn rounded_hours(minutes: Integer, divisor: Integer) -> Text {
@@ -452,15 +494,16 @@ fn rounded_hours(minutes: Integer, divisor: Integer) -> Text {
   "{if halves.remainder.is_zero() and count % 2 == 0 { "" } else { "~" }}{two_places(count, 200)}"
 }
 
-fn Agency.tables(self, log: [LogRow], present: [Size]) -> List<Text> {
+fn Agency.tables(self, log: [LogRow], present: [Size], is_spread: Bool) -> List<Text> {
   var titles = List<Text>(), known = Choices()
   for row in log { titles.push_unique(row.title) }
 
-  var duties = @people.map(_ => Duty { minutes: Integer.from_int(0), divisor: Integer.from_int(1) })
+  dealt = if is_spread { @deal(log, present, edit known) } else { Map<Text, Size>() }
+  var duties = @no_duties()
   var lines: List<Text> = ["", "Manuscript Next Chance it's strong"]
   for title in titles {
     rows = log.filter(row => row.title == title)
-    lines.push("{title} {@route(rows, present, edit known, edit duties)}")
+    lines.push("{title} {@route(rows, present, dealt.get(title), edit known, edit duties)}")
   }
 
   lines += ["", "Reader New In hand Hours now Expected hours in all"]
@@ -473,7 +516,7 @@ fn Agency.tables(self, log: [LogRow], present: [Size]) -> List<Text> {
 }
 
 // What the program prints after its opening line.
-fn Agency.printed_tables(self, log: [LogRow], absent: [Size]) -> List<Text> {
+fn Agency.printed_tables(self, log: [LogRow], absent: [Size], is_spread: Bool) -> List<Text> {
   var file = "manuscript,reader,verdict\n"
   for row in log {
     verdict = row.likes.map(likes => if likes { "yes" } else { "no" }) else ""
@@ -482,12 +525,13 @@ fn Agency.printed_tables(self, log: [LogRow], absent: [Size]) -> List<Text> {
 
   var desk = @typed_in()
   desk.readers = away.mark(desk.readers, absent.map(who => names[who]))
-  pile.report(desk, reading_log.read_manuscripts(file, desk.readers), false)
+  pile.report(desk, reading_log.read_manuscripts(file, desk.readers), is_spread)
     .lines()[1..]
     .map(squeezed)
 }
 
-fn check_pile(agency: Agency, seed: u64) {
+// Returns how many manuscripts spreading gave to someone else.
+fn check_pile(agency: Agency, seed: u64) -> Size {
   var rng = random.new(seed), log = List<LogRow>()
   everyone = List<Size>.filled_by(agency.people.size, who => who)
   for book in 0..rng.below(12) {
@@ -499,21 +543,28 @@ fn check_pile(agency: Agency, seed: u64) {
   }
 
   absent = everyone.filter(_ => rng.below(4) == 0)
-  printed = agency.printed_tables(log, absent)
-  rng.shuffle(edit log)
-  reordered = agency.printed_tables(log, absent)
-  expect reordered.sorted() == printed.sorted()
-  expect reordered == agency.tables(log, everyone.filter(who => not absent.has(who)))
+  present = everyone.filter(who => not absent.has(who))
+  var shuffled = copy log
+  rng.shuffle(edit shuffled)
+  (plain, spread) =
+    (agency.printed_tables(log, absent, false), agency.printed_tables(log, absent, true))
+  for (is_spread, printed) in [(false, plain), (true, spread)] {
+    reordered = agency.printed_tables(shuffled, absent, is_spread)
+    expect reordered.sorted() == printed.sorted()
+    expect reordered == agency.tables(shuffled, present, is_spread)
+  }
+
+  plain.count(line => line.starts_with("Book") and not spread.has(line))
 }
 
 test "the pile's tables are right, in any order of the log" (seed: u64, size: FewReaders) {
-  check_pile(real_agency(seed, size), seed)
+  _ = check_pile(real_agency(seed, size), seed)
 }
 
 test "so they are for eight readers" {
   set_time_limit(120s)
   seed = u64(each(0..3))
-  check_pile(real_agency(seed, 8), seed)
+  _ = check_pile(real_agency(seed, 8), seed)
 }
 
 test "so they are with ties, and verdicts that can't happen" (
@@ -521,5 +572,31 @@ test "so they are with ties, and verdicts that can't happen" (
   strong: Tenths,
   seed: u64,
 ) {
-  check_pile(round_agency(people, strong, 60, 60), seed)
+  _ = check_pile(round_agency(people, strong, 60, 60), seed)
+}
+
+test "so they are where spreading moves many manuscripts" {
+  set_time_limit(120s)
+  kinds = tying_kinds()
+  var moved = 0
+  for seed in 0..200 {
+    var rng = random.new(u64(seed))
+    people = List.filled_by(5, _ => kinds[rng.below(kinds.size)])
+    agency = Agency { people, strong: rate(1, 2), lose: 60 * 64, advance: 60 * 64 }
+    moved += check_pile(agency, u64(seed))
+  }
+
+  expect moved >= 30
+}
+
+test "so they are where people who take different times tie" (seed: u64) {
+  // By itself, any of these readings brings the cost down to five hours.
+  people: List<Person> = [
+    Person { time: 180, likes_strong: rate(9, 10), likes_weak: rate(1, 10) },
+    Person { time: 120, likes_strong: rate(17, 20), likes_weak: rate(3, 20) },
+    Person { time: 300, likes_strong: rate(1, 1), likes_weak: rate(0, 1) },
+    Person { time: 120, likes_strong: rate(3, 20), likes_weak: rate(17, 20) },
+  ]
+
+  _ = check_pile(Agency { people, strong: rate(1, 2), lose: 60 * 20, advance: 60 * 20 }, seed)
 }
