@@ -46,3 +46,18 @@ test "$(grep -c REJECT out)" = 141
 grep -qxE 'R1 +158 +2500 +26.58 +~35.20' out
 grep -qxE 'R4 +65 +2499 +102.56 +~142.27' out
 grep -qxE 'R8 +46 +2499 +203.60 +~270.90' out
+
+# The same pile, spread among eight readers who are alike. Python's fractions gave these as well.
+{
+  echo 'name,hours,likes strong,likes weak'
+  for i in 1 2 3 4 5 6 7 8; do echo "R$i,0.5,0.7,0.35"; done
+} > alike.csv
+"$PROGRAM" alike.csv --strong 50% --lose 1000 --advance 1000 --pile pile.csv --spread > out
+grep -qxE 'R1 +80 +2500 +1290.00 +~2024.68' out
+grep -qxE 'R6 +76 +2504 +1290.00 +~1676.24' out
+grep -qxE 'R8 +81 +2499 +1290.00 +~1537.41' out
+
+# Reordering the log changes no line.
+{ head -n 1 pile.csv; tail -n +2 pile.csv | sort -r; } |
+  "$PROGRAM" alike.csv --strong 50% --lose 1000 --advance 1000 --pile - --spread > reordered
+test "$(sort out)" = "$(sort reordered)"
