@@ -1,6 +1,7 @@
 // What the desk enters, and how likely each set of opinions is.
 import big { Integer }
 import ./chance { Chance }
+import ./exact { over }
 import ./fraction { Fraction }
 
 pub const max_readers = 8
@@ -39,6 +40,8 @@ pub fn Reader.likes(self, kind: Kind) -> Chance {
 }
 
 pub fn Reader.hours_for(self, manuscripts: Size) -> Fraction {
+  claim result.value() == over(manuscripts, 1).times(@hours.value())
+
   Fraction.whole(manuscripts).times(@hours)
 }
 

@@ -81,6 +81,9 @@ pub fn Fraction.times(self, other: Fraction) -> Fraction {
 
 // Below 0 if this is the smaller number, and 0 if they're the same.
 pub fn Fraction.compare(self, other: Fraction) -> Int {
+  claim (result < 0) == @value().is_below(other.value())
+  claim (result == 0) == @value().is_exactly(other.value())
+
   @numerator.mul(other.denominator).compare(other.numerator.mul(@denominator))
 }
 

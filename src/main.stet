@@ -57,10 +57,10 @@ fn main() -> u8 {
       }
   }
 
-  claim before pile.report(desk, _, _) {
+  claim before pile.report(desk, _, is_spread) {
     last roster.read_readers returned listed
       and any cli.read<Options>(_, _, _, _, _) returned options {
-        is_entered(desk, listed, options)
+        is_entered(desk, listed, options) and is_spread == options.spread
       }
   }
 

@@ -9,14 +9,19 @@ import ./planner { Planner }
 import ./prices { Prices }
 import ./reading_log { Manuscript }
 import ./routing { Step, are_next_steps, next_steps, opinions_in, verdicts }
-import ./spread { spread_ties }
+import ./spread { only_ties_moved, spread_ties }
 import ./workload { Workload, workloads }
 
 pub fn report(desk: Desk, manuscripts: [Manuscript], is_spread: Bool) -> Text {
   claim before manuscript_rows(prices, given, steps) {
-    prices.desk == desk
-      and given == manuscripts
-      and (is_spread or are_next_steps(steps, prices, manuscripts))
+    prices.desk == desk and given == manuscripts and any next_steps(_, _) returned plain {
+      are_next_steps(plain, prices, manuscripts)
+        and if is_spread {
+          only_ties_moved(plain, steps, prices, manuscripts)
+        } else {
+          steps == plain
+        }
+    }
   }
 
   var planner = Planner.new(Prices.new(desk))

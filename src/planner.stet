@@ -55,15 +55,29 @@ pub fn Planner.cheapest_from(edit self, opinions: [Opinion]) -> Frozen<Plan> {
 // it's best to decide.
 pub fn Planner.tied_readers(edit self, opinions: [Opinion]) -> List<Size> {
   require opinions.size == @prices.desk.readers.size
+  claim @prices == old @prices
+  claim every reader in result { could_read_next(@prices, opinions, reader) }
+  claim every reader in 0..opinions.size {
+    if could_read_next(@prices, opinions, reader) { result.has(reader) }
+  }
+
+  claim every i in 1..result.size { result[i - 1] < result[i] }
 
   best = solve(@prices, opinions, edit @solved)
   quote = @prices.quote(opinions)
   var tied = List<Size>()
   for reader, opinion in opinions {
+    invariant @prices == old @prices, all_are_best(@prices, @solved)
+    invariant every other in tied { other < reader and could_read_next(@prices, opinions, other) }
+    invariant every other in 0..reader {
+      if could_read_next(@prices, opinions, other) { tied.has(other) }
+    }
+
     if opinion != :unread or @prices.desk.readers[reader].is_away { continue }
     liked = solve(@prices, with_opinion(opinions, reader, :liked), edit @solved)
     disliked = solve(@prices, with_opinion(opinions, reader, :disliked), edit @solved)
     rival = consult(reader, quote.readings[reader], liked, disliked)
+    proof ties_if_level(@prices, opinions, reader, best, liked, disliked, rival)
     if rival.cost.compare(best.cost) == 0 and rival.asks == best.asks { tied.push(reader) }
   }
 
@@ -177,6 +191,47 @@ spec fn goes_on_best(prices: Prices, opinions: [Opinion], plan: Plan) -> Bool {
 pub spec fn is_best_from_here(prices: Prices, opinions: [Opinion], plan: Plan) -> Bool {
   every other: Plan {
     if can_follow(prices.desk, other, opinions) { is_as_good(prices, opinions, plan, other) }
+  }
+}
+
+// Whether the reader begins a plan that only the list's order could put behind another.
+pub spec fn could_read_next(prices: Prices, opinions: [Opinion], reader: Int) -> Bool {
+  any plan: Plan {
+    plan is :ask(first, _, _) and first == reader and is_unbeaten(prices, opinions, plan)
+  }
+}
+
+// No plan is cheaper, and none is as cheap with fewer readings.
+pub spec fn is_unbeaten(prices: Prices, opinions: [Opinion], plan: Plan) -> Bool {
+  can_follow(prices.desk, plan, opinions) and every other: Plan {
+    if can_follow(prices.desk, other, opinions) {
+      prices.cost(plan, opinions) < prices.cost(other, opinions)
+        or (prices.cost(plan, opinions) == prices.cost(other, opinions)
+          and count_asks(plan) <= count_asks(other))
+    }
+  }
+}
+
+// No plan that begins with this reader beats `rival`, so it's the only one that needs comparing.
+proof fn ties_if_level(
+  prices: Prices,
+  opinions: [Opinion],
+  reader: Size,
+  best: Priced,
+  liked: Priced,
+  disliked: Priced,
+  rival: Priced,
+) {
+  require reader < opinions.size, is_best(prices, opinions, best)
+  require is_best(prices, opinions.with_item_at(reader, :liked), liked)
+  require is_best(prices, opinions.with_item_at(reader, :disliked), disliked)
+  require rival.plan.value == Plan.ask(reader, liked.plan, disliked.plan)
+  require is_priced_right(prices, opinions, rival)
+  claim could_read_next(prices, opinions, reader)
+    == (rival.cost.value() == best.cost.value() and rival.asks == best.asks)
+
+  prove if rival.cost.value() == best.cost.value() and rival.asks == best.asks {
+    is_unbeaten(prices, opinions, rival.plan.value)
   }
 }
 

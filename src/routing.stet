@@ -5,7 +5,9 @@ import ./desk { Desk, Opinion, Reader }
 import ./exact
 import ./expected { hours_from, is_ruled_out }
 import ./plan { Decision, Plan, can_follow }
-import ./planner { Planner, cheapest, is_best_at_every_step, is_best_from_here }
+import ./planner {
+  Planner, cheapest, could_read_next, is_best_at_every_step, is_best_from_here, is_unbeaten,
+}
 import ./prices { Prices, cost_is_hours }
 import ./reading_log { Manuscript, Reading }
 

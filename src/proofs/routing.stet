@@ -15,7 +15,28 @@ pub proof fn step_begins_a_cheapest_plan(step: Step, prices: Prices, readings: [
       is_cheapest(prices.desk, plan, opinions)
     }
   } by {
-    best_is_cheapest(prices, plan, opinions)
+    unbeaten_is_cheapest(prices, plan, opinions)
+  }
+}
+
+// Spreading costs nothing, and sends nobody what they've read or have in hand, or while they're
+// away.
+pub proof fn tie_is_as_good(step: Step, reader: Size, prices: Prices, readings: [Reading]) {
+  require readings.size == prices.desk.readers.size, is_next_step(step, prices, readings)
+  require step is :send(_), could_read_next(prices, opinions_in(readings), reader)
+  claim any plan: Plan {
+    begins(:send(reader), plan) and is_cheapest(prices.desk, plan, opinions_in(readings))
+  }
+
+  claim reader < readings.size
+    and readings[reader] == :not_sent
+    and not prices.desk.readers[reader].is_away
+
+  opinions = opinions_in(readings)
+  prove every plan: Plan {
+    if is_unbeaten(prices, opinions, plan) { is_cheapest(prices.desk, plan, opinions) }
+  } by {
+    unbeaten_is_cheapest(prices, plan, opinions)
   }
 }
 
@@ -27,9 +48,9 @@ spec fn is_cheapest(desk: Desk, plan: Plan, opinions: [Opinion]) -> Bool {
   }
 }
 
-proof fn best_is_cheapest(prices: Prices, plan: Plan, opinions: [Opinion]) {
+proof fn unbeaten_is_cheapest(prices: Prices, plan: Plan, opinions: [Opinion]) {
   require opinions.size == prices.desk.readers.size
-  require can_follow(prices.desk, plan, opinions), is_best_from_here(prices, opinions, plan)
+  require is_unbeaten(prices, opinions, plan)
   claim is_cheapest(prices.desk, plan, opinions)
 
   hours = hours_from(prices.desk, plan, opinions)
