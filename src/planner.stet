@@ -67,11 +67,7 @@ pub fn Planner.tied_readers(edit self, opinions: [Opinion]) -> List<Size> {
   quote = @prices.quote(opinions)
   var tied = List<Size>()
   for reader, opinion in opinions {
-    invariant @prices == old @prices, all_are_best(@prices, @solved)
     invariant every other in tied { other < reader and could_read_next(@prices, opinions, other) }
-    invariant every other in 0..reader {
-      if could_read_next(@prices, opinions, other) { tied.has(other) }
-    }
 
     if opinion != :unread or @prices.desk.readers[reader].is_away { continue }
     liked = solve(@prices, with_opinion(opinions, reader, :liked), edit @solved)

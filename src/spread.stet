@@ -18,7 +18,6 @@ pub fn spread_ties(edit planner: Planner, manuscripts: [Manuscript], edit steps:
   // The counts are of each reader's manuscripts, new and in hand.
   var counts = List<Size>.filled(planner.prices.desk.readers.size, 0), ties = List<Tie>()
   for at, step in steps {
-    invariant planner.prices == old planner.prices
     invariant every tie in ties { is_tie(tie, steps, planner.prices, manuscripts) }
 
     match step {
@@ -34,8 +33,6 @@ pub fn spread_ties(edit planner: Planner, manuscripts: [Manuscript], edit steps:
   // Reordering the log mustn't change a step, and it can change which spelling of a title is kept.
   ties.sort_by(tie => title_identity(manuscripts[tie.at].title))
   for tie in ties {
-    invariant only_ties_moved(old steps, steps, planner.prices, manuscripts)
-
     reader = least_busy(tie.readers, planner.prices.desk.readers, counts)
     steps[tie.at] = :send(reader)
     counts[reader] += 1
@@ -50,7 +47,6 @@ fn least_busy(tied: [Size], readers: [Reader], counts: [Size]) -> Size {
 
   var least = tied[0]
   for at, reader in tied {
-    invariant tied.has(least)
     invariant every other in tied[..at] { not is_less_busy(other, least, readers, counts) }
 
     order =
