@@ -80,6 +80,20 @@ A manuscript may have only one row for each reader. **No cell of the log may run
 lines,** even in a column that's ignored, since two ditto marks (") would make one cell of all the
 verdicts between them. Ten thousand manuscripts and eight readers take about a second.
 
+## Spreading the pile
+Readers *tie* for a manuscript when a cheapest plan could begin with any of them, and only their
+place in the list decides. Their numbers needn't be the same. Ordinarily the one who's listed first
+gets it. Add `--spread` to `--pile` to share those manuscripts out, at no cost to the agency:
+
+- First each reader's "Hours now" are counted for what they have in hand, and for new manuscripts
+  that nobody ties for.
+- Then the tied manuscripts are dealt in order of title, so the log's order doesn't matter. Each
+  goes to whichever of its tied readers has the fewest hours so far, then the fewest manuscripts,
+  and then is listed first.
+
+So a manuscript may go to another reader than the chart names. "Expected hours in all" supposes that
+they read it, and that later ties go as in the chart, so that column may stay uneven.
+
 ## Readers who are away
 `--away NAME` may be repeated. Those readers are never asked, and what they have in hand is taken
 back, but their verdicts stand. Without `--pile`, you get the chart for the list without them.
@@ -111,8 +125,11 @@ back, but their verdicts stand. Without `--pile`, you get the chart for the list
 - The step is to check if and only if its verdicts can't happen. Otherwise it waits for just those
   who have it in hand and aren't away, if there are any.
 - Nobody is sent a manuscript that they've read or have in hand, or while they're away.
-- Each new reading or decision begins a plan that no other beats in expected hours from there. It's
-  the chart's own step wherever the verdicts followed the chart, with the same readers away.
+- Each new reading or decision begins a plan that no other beats in expected hours from there. Without
+  `--spread`, it's the chart's own step wherever the verdicts followed the chart, with the same
+  readers away.
+- `--spread` may give a new reading to another reader, but only to one who ties. Every decision,
+  chance, `CHECK` and reading in hand stays as it was. That it evens out the hours is only tested.
 
 **What's printed,** as far as the cells of the chart's three tables
 - The routes show each step of that plan once. Beside each ending is the exact product of its
@@ -139,10 +156,12 @@ hours are (`ways` in `src/desk.stet`, and `src/expected.stet`), and what the rou
 - Reading a log row's title, reader and verdict, and the log's other refusals.
 - The words for each step, the whole table of readers, and that reordering the log changes no step,
   chance or hours. So is that routing the pile finishes, and doesn't panic.
+- Which of the tied readers `--spread` gives a manuscript to. Finding just those who tie and
+  comparing their hours exactly are proved, but counting what each has and dealing in order aren't.
 - That the chart with readers away is, to the letter, that of the list without them.
 
 `src/model.tests` types in desks of up to eight readers, with parts of an hour, rates from counts and
 many ties. It follows the printed chart, and checks every line against arithmetic of its own. Up to
 three readers, it also compares the cost with that of every possible plan.
-It checks the pile's tables in the same way, on shuffled logs with readers away, and
-`test/largest.sh` runs ten thousand manuscripts through the built program.
+It checks the pile's tables in the same way, on shuffled logs with readers away, with and without
+`--spread`, and `test/largest.sh` runs ten thousand manuscripts through the built program.
