@@ -99,6 +99,10 @@ they read it, and that later ties go as in the chart, so that column may stay un
 back, but their verdicts stand. Without `--pile`, you get the chart for the list without them.
 
 ## What's proved
+The proofs start from the rows that were found in your files, and stop short of laying out the
+output. They don't cover which spellings count as the same reader or the same manuscript, so a book
+that's logged under two different titles could go to someone who has read it.
+
 **What's typed**
 - Hours and chances are read as exactly the numbers that were written. Every number in the forms
   above is accepted, and a chance over 100% is refused.
@@ -106,24 +110,26 @@ back, but their verdicts stand. Without `--pile`, you get the chart for the list
   name and the numbers in their own row. Finding them is only tested.
 - Those rows are accepted if and only if there are at most eight, each has a valid name and numbers,
   and no two names count as the same.
-- Once the options have been read, the two costs and the share each reach their own place. Which
-  option is read as which is only tested.
+- The plan uses the two costs and the strong share just as they were read. Reading them from the
+  command line is only tested.
 - Just the readers whom `--away` names are away, and a name that isn't listed is refused.
-- Once a row of the log has been read, it sets its own reader's reading of its own manuscript and no
-  other, and a second row for the two is refused. A new title goes last, and none comes twice.
+- Recording a row of the log changes only what that reader has done with that manuscript, and fails
+  if the two already have a row. A new title goes last, and none comes twice. That every row does get
+  recorded, so that no verdict or manuscript is lost, is only tested.
 
 **The plan,** for any desk, among the readers who aren't away
 - Nobody reads the same manuscript twice or while they're away, and every route ends in a decision.
 - No plan that asks each reader at most once takes fewer expected hours, so it's never worse than
   deciding unread.
-- Every reading lowers those hours: any plan with fewer readings in its chart takes strictly more.
+- Every reading lowers the expected hours: any plan with fewer readings in its chart costs more.
 - At every step, a tie goes to fewer readings, then to advancing or to the reader who's listed first.
 - The chances of all endings add to exactly one, for strong and for weak submissions.
 
 **The pile,** once the log has been read
-- Each manuscript has one row, with its title, its step and the exact chance that it's strong.
-- The step is to check if and only if its verdicts can't happen. Otherwise it waits for just those
-  who have it in hand and aren't away, if there are any.
+- Each manuscript has one row, with its title, its next step and the exact chance that it's strong.
+  Putting that step into words, such as `Ben reads` or `REJECT`, is only tested.
+- A manuscript gets `CHECK` if and only if the desk's numbers rule its verdicts out. Otherwise, if
+  readers who aren't away have it in hand, it waits for just those readers.
 - Nobody is sent a manuscript that they've read or have in hand, or while they're away.
 - Each new reading or decision begins a plan that no other beats in expected hours from there. Without
   `--spread`, it's the chart's own step wherever the verdicts followed the chart, with the same
@@ -131,18 +137,19 @@ back, but their verdicts stand. Without `--pile`, you get the chart for the list
 - `--spread` may give a new reading to another reader, but only to one who ties. Every decision,
   chance, `CHECK` and reading in hand stays as it was. That it evens out the hours is only tested.
 
-**What's printed,** as far as the cells of the chart's three tables
+**The chart's three tables,** before they're laid out
 - The routes show each step of that plan once. Beside each ending is the exact product of its
   verdicts' chances, in the column that's headed with that kind of book.
 - The odds of losing a strong book or advancing a weak one are the exact sums of those endings.
 - The expected hours are that plan's, and so is each of their three parts. They're rounded to two
   places, halves up, with a ~ if and only if that changed them.
-- Apart from `--help`, a run that exits with 0 has written the whole chart that it made, or with
-  `--pile` both tables, after a warning if it assumed the strong share.
 
-Working out the chart for a desk always finishes, and doesn't panic, given enough memory and stack.
-This all has one condition: the library's greatest common divisor isn't proved, so each time that a
-fraction is reduced, the program checks that it divides, and would panic sooner than print it wrong.
+**A run**
+- Apart from `--help`, a run that exits with 0 has written all of the output that it prepared, with
+  a warning first if it assumed the strong share.
+- Working out the chart always finishes, given enough memory and stack, and only one check could
+  crash it. Reducing a fraction uses library code that isn't proved, so the answer is checked on
+  every call, and the program would stop sooner than print a wrong number.
 
 The proofs take as given what a written number means (`src/notation.stet`), what chances and expected
 hours are (`ways` in `src/desk.stet`, and `src/expected.stet`), and what the routes have to show
@@ -150,12 +157,12 @@ hours are (`ways` in `src/desk.stet`, and `src/expected.stet`), and what the rou
 
 ## What's only tested
 - Reading the file and the command line, finding the rows and columns, noticing stray quotes, tidying
-  a name's spaces, and which spellings of a name count as the same. So is that none of this panics.
-- Laying the tables out as a chart, and the sentences above and below them. So is the choice between
-  a percentage and a fraction in lowest terms.
-- Reading a log row's title, reader and verdict, and the log's other refusals.
-- The words for each step, the whole table of readers, and that reordering the log changes no step,
-  chance or hours. So is that routing the pile finishes, and doesn't panic.
+  spaces, and matching names and titles. So is that none of this crashes.
+- Laying out the chart's and the pile's tables, with none left out, and the sentences around them.
+  So is the choice between a percentage and a fraction in lowest terms.
+- Reading a log row's title, reader and verdict, and refusing a bad log with the right line number.
+- Every figure in the table of readers, and that reordering the log changes no step, chance or
+  hours. So is that routing the pile finishes, and doesn't crash.
 - Which of the tied readers `--spread` gives a manuscript to. Finding just those who tie and
   comparing their hours exactly are proved, but counting what each has and dealing in order aren't.
 - That the chart with readers away is, to the letter, that of the list without them.
