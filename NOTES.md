@@ -1,10 +1,7 @@
 # Notes
 
 ## Open questions
-- **In what order does `--spread` deal the tied manuscripts?** The ticket doesn't say, and its cases
-  list their titles alphabetically. They're dealt by title, since the log's order would break rule
-  10: sorting the log would change who reads what. So in a log that isn't sorted, the readers may
-  not seem to take turns down the table.
+None.
 
 ## Rules that must always hold
 1. No other way of passing a manuscript among these readers costs less, on average, than the chart.
