@@ -430,3 +430,52 @@ test "--spread without --pile exits with 2" with scenarios {
     expect run_command("- {stakes} --spread", input: interns) == refusal(2, "--spread needs --pile")
   })
 }
+
+fn expect_refusal(list: Str, log: Str, message: Str) {
+  with_tool(() => {
+    write_file("list.csv", list)
+    expect run_command("list.csv {stakes} --pile -", input: log) == refusal(1, message)
+  })
+}
+
+test "a book isn't rejected unread because another has its title" with scenarios {
+  log = """
+    manuscript,author,reader,verdict
+    Home,J. Okoro,Ana,no
+    Salt Road,M. Lind,Ana,yes
+    Home,,,
+    home,M. Lind,,
+
+    """
+  expect_refusal(
+    readers,
+    log,
+    "pile line 5: Home is by M. Lind here, but by J. Okoro on an earlier row, so retitle one",
+  )
+}
+
+test "once it's retitled, each book has its own row" with scenarios {
+  log = """
+    Manuscript,Reader,Verdict,Author
+    Home,,,
+    Home,Ana,yes,J. Okoro
+    Home (Lind),,,M. Lind
+    home,Ben,yes,j.  okoro
+    Salt Road,Ana,no,J. Okoro
+
+    """
+  tables = """
+    10% of submissions are strong. Losing one costs 200 h, and advancing a weak one 20 h.
+
+    Manuscript   Next       Chance it's strong
+    Home         ADVANCE    8/11 (about 72.73%)
+    Home (Lind)  Ana reads  10%
+    Salt Road    REJECT     1.5625%
+
+    Reader  New  In hand  Hours now  Expected hours in all
+    Ana       1        0       0.50                   0.50
+    Ben       0        0       0.00                   0.72
+
+    """
+  expect_tables(readers, stakes, log, tables)
+}
