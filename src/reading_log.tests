@@ -85,3 +85,41 @@ test "a damaged log is read or refused, and never panics" (position: u16, new_by
   if new_byte is some(byte) { input[at] = byte } else { input.truncate(at) }
   _ = summarize(input)
 }
+
+table Book | spellings: [Str; 2] {
+  home     | ["Home", "HOME"]
+  salt     | ["Salt Road", "salt  road"]
+}
+
+table Author | spellings: [Str; 2] {
+  blank      | ["", " "]
+  invisible  | ["\u{200b}", "\u{2800} \u{200e}"]
+  de_la_rue  | ["De la Rue", "de\u{a0}LA  Ｒue"]
+  delarue    | ["Delarue", "Dela\u{ad}rue"]
+  o_neil     | ["Zoë O'Neil", "Zoe\u{308} O\u{2019}Neil"]
+}
+
+data Mention { book: Book, author: Author, is_retyped: Bool }
+
+fn Mention.row(self) -> Text {
+  spelling = if @is_retyped { 1 } else { 0 }
+  "{@book.spellings[spelling]},,,{@author.spellings[spelling]}\n"
+}
+
+fn Mention.contradicts(self, other: Mention) -> Bool {
+  @book == other.book
+    and @author != other.author
+    and [@author, other.author].all(author => author is not (:blank | :invisible))
+}
+
+test "a log is refused where a title gets a second author, and only there" (rows: [Mention; 6]) {
+  log = "{header.trim()},author\n" + rows.map(row => row.row()).join("")
+  for at, row in rows {
+    if rows[..at].any(earlier => row.contradicts(earlier)) {
+      expect read_manuscripts(log, []) fails Problem { line, .. } and line == at + 2
+      return
+    }
+  }
+
+  expect read_manuscripts(log, []).size == Set.of(rows.map(row => row.book)).size
+}
