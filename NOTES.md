@@ -18,6 +18,7 @@ None.
 10. Every manuscript appears exactly once, and reordering the log changes no step, chance or hours.
 11. `--spread` changes only who gets a new reading, and the readers' totals. Every decision, chance,
     `CHECK` and reading in hand stays as it was.
+12. Rows that name different authors are never taken for one manuscript, in any order of the log.
 
 ## Other rules
 - Of equally cheap plans, the one with the fewest readings in its chart wins. After that a tie goes
@@ -44,13 +45,15 @@ None.
 - The log's encoding, separators, headings, other columns and blank rows work as the list's do.
 - Titles are tidied, checked and matched as names are, but the breaks between their words count. Any
   run of spaces is one break, and an invisible character, such as a zero-width space, is none.
-- In the log, a reader's cell with only invisible characters is empty. Any number of rows may list a
-  manuscript without a reader.
+- Authors are matched as titles are. The log may have only one `author` column.
+- In the log, a reader's or an author's cell with only invisible characters is empty. Any number of
+  rows may list a manuscript without a reader.
 - The mistake that's reported in a log is on its earliest bad row.
-- A row's mistakes are looked for in this order: its width, its title, an unlisted reader, another
-  verdict than yes or no, a verdict without a reader, a second row for that manuscript and reader
-  (even one who's away), and a cell of several lines. The last also refuses a header or a blank row.
-  The line that's given is the row's first. A log that isn't UTF-8 is refused before any of these.
+- A row's mistakes are looked for in this order: its width, its title, a second author, an unlisted
+  reader, another verdict than yes or no, a verdict without a reader, a second row for that
+  manuscript and reader (even one who's away), and a cell of several lines. The last also refuses a
+  header or a blank row. The line that's given is the row's first. A log that isn't UTF-8 is refused
+  before any of these.
 - `--spread` without `--pile`, or `-` for both files, is refused first. Then the list is checked,
   then `--away`, and then the log.
 - Readers tie for a manuscript when only their place in the list would choose between them. So one

@@ -80,6 +80,11 @@ A manuscript may have only one row for each reader. **No cell of the log may run
 lines,** even in a column that's ignored, since two ditto marks (") would make one cell of all the
 verdicts between them. Ten thousand manuscripts and eight readers take about a second.
 
+## Telling books and readers apart
+**Without authors, one title is one book.** So give the log an `author` column if you can. The first
+row that gives a title a second author is then refused, and you can retitle one of the books, as
+`Home (Lind)`. A row whose author is empty agrees with any.
+
 ## Spreading the pile
 Readers *tie* for a manuscript when a cheapest plan could begin with any of them, and only their
 place in the list decides. Their numbers needn't be the same. Ordinarily the one who's listed first

@@ -19,6 +19,12 @@ type Verdict = yes | no
 // The manuscripts by their titles' identities, in order of first mention.
 type Pile = Map<Text, Manuscript>
 
+// Who wrote a manuscript, according to one row.
+data Byline { title: Text, author: Text }
+
+// The first byline that named an author, by its title's identity.
+type Bylines = Map<Text, Byline>
+
 pub fn read_manuscripts(contents: [u8], readers: [Reader]) -> List<Manuscript> {
   // No manuscript comes twice.
   claim if succeeds {
@@ -33,16 +39,18 @@ pub fn read_manuscripts(contents: [u8], readers: [Reader]) -> List<Manuscript> {
 
   // A cell of several lines is the last of a row's mistakes to be reported, so only the rows that
   // would be skipped are screened for one.
-  layout = Layout { columns, screen: line_break_if_blank }
+  layout = Layout { columns, optional_columns: ["author"], screen: line_break_if_blank }
   var input = layout.open(text)
   header = layout.read_header(edit input)
   if line_break(header.row) is some(mistake) { fail mistake }
 
   people = readers.map(reader => identity(reader.name))
-  var pile = Pile()
+  var pile = Pile(), bylines = Bylines()
   while layout.next_row(edit input) is some(row) {
     cells = header.pick_cells(row)
-    record(edit pile, read_entry(row.line, cells[0], cells[1], cells[2], people), readers.size)
+    title = read_title(row.line, cells[0])
+    check_author(edit bylines, row.line, Byline { title, author: with_single_spaces(cells[3]) })
+    record(edit pile, read_entry(row.line, title, cells[1], cells[2], people), readers.size)
     if line_break(row) is some(mistake) { fail mistake }
   }
 
@@ -64,14 +72,33 @@ fn line_break_if_blank(row: Row) -> Problem? {
   if row.is_blank() { line_break(row) } else { none }
 }
 
-// `people` has the identity of each listed reader.
-fn read_entry(line: Int, typed_title: Str, name: Str, word: Str, people: [Text]) -> Entry {
-  title = with_single_spaces(typed_title)
+fn read_title(line: Int, typed: Str) -> Text {
+  title = with_single_spaces(typed)
   if identity(title).is_empty() { fail problem(line, "the manuscript has no title") }
   if title.char_list().any(char => char.is_unsafe_to_print()) {
     fail problem(line, "the title has a control character in it")
   }
 
+  title
+}
+
+// Two books with one title would share their verdicts, so one could be rejected unread.
+fn check_author(edit bylines: Bylines, line: Int, byline: Byline) {
+  author = title_identity(byline.author)
+  if author.is_empty() { return }
+
+  first = bylines.get_or_insert(title_identity(byline.title), byline)
+  if title_identity(first.author) != author {
+    fail problem(
+      line,
+      "{first.title} is by {byline.author} here, but by {first.author} on an earlier row, "
+        + "so retitle one",
+    )
+  }
+}
+
+// `people` has the identity of each listed reader.
+fn read_entry(line: Int, title: Str, name: Str, word: Str, people: [Text]) -> Entry {
   person = identity(name)
   reader = people.find(person)
   if reader is none and not person.is_empty() {

@@ -123,3 +123,24 @@ test "a log is refused where a title gets a second author, and only there" (rows
 
   expect read_manuscripts(log, []).size == Set.of(rows.map(row => row.book)).size
 }
+
+test "a second author is looked for just after the title" {
+  (row, reason) = each(
+    ("Lind,Home,Dee,maybe,x", "a row has a different number of cells than the header"),
+    ("Lind,Home\u{200e},Dee,maybe", "the title has a control character in it"),
+    ("Lind,Home,Dee,maybe", "Home is by Lind here, but by Ng on an earlier row, so retitle one"),
+    ("Lind,Home,Ana,no", "Home is by Lind here, but by Ng on an earlier row, so retitle one"),
+    ("NG,Home,Ana,no", "Home already has a row for this reader"),
+  )
+  expect summarize("author,{header}Ng,Home,Ana,yes\n{row}") == ["line 3: {reason}"]
+}
+
+test "the author's heading is matched like the others, and may not come twice" {
+  (heading, separator) = (each("author", " AUTHOR\u{a0}", "\"Author\""), each(",", ";", "\t", "|"))
+  expect read_manuscripts(
+    "{heading},{header}Ng,Home,,\nLind,Home,,".replace(",", separator),
+    [],
+  ) fails Problem { line: 3, .. }
+  expect summarize("{heading},author,{header}".replace(",", separator))
+    == ["line 1: two columns have the same name"]
+}

@@ -42,6 +42,7 @@ test "a blank row is ignored, wherever it is and however many cells it has" {
 
 test "other columns may share a name, but one that's read may not" {
   expect summarize("notes,Notes,notes,{header}a,b,c,Ana,1,90%,10%") == ["Ana|1|90%|10%"]
+  expect summarize("author,Author,{header}a,b,Ana,1,90%,10%") == ["Ana|1|90%|10%"]
   expect summarize("Hours,{header}2,Ana,1,90%,10%") == ["line 1: two columns have the same name"]
 }
 

@@ -15,10 +15,14 @@ pub data Row { line: Int, cells: List<Text> }
 pub fn Row.is_blank(self) -> Bool { @cells.all(cell => cell.is_blank()) }
 
 // One kind of file. `screen` has the first look at every row, even the header or a blank one.
-pub data Layout { columns: List<Text>, screen: fn(Row) -> Problem? }
+pub data Layout {
+  columns: List<Text>,
+  optional_columns: List<Text> = [],
+  screen: fn(Row) -> Problem?,
+}
 
-// `positions` says where each of the layout's columns is.
-pub type Header { pub readonly row: Row, positions: List<Int> }
+// `positions` says where each of the layout's columns is, with the optional ones last.
+pub type Header { pub readonly row: Row, positions: List<Int?> }
 
 pub fn Layout.open(self, text: Str) -> csv.Reader {
   from text
@@ -37,16 +41,16 @@ fn Layout.has_header(self, text: Str, separator: csv.Separator) -> Bool {
 pub fn Layout.read_header(self, edit input: csv.Reader) -> Header {
   row = @next_row(edit input) else Row { line: 1, cells: [] }
   names = row.cells.map(name => with_single_spaces(name).lower_ascii().replace("_", " "))
-  positions = @columns.filter_map(column => names.find(column))
-  if positions.size < @columns.size {
+  if not @columns.all(column => names.has(column)) {
     fail problem(row.line, "the first row must name the columns: {@columns.join(", ")}")
   }
 
-  if names.count(name => @columns.has(name)) > @columns.size {
+  known = @columns + @optional_columns
+  if known.any(column => names.count(name => name == column) > 1) {
     fail problem(row.line, "two columns have the same name")
   }
 
-  Header { row, positions }
+  Header { row, positions: known.map(column => names.find(column)) }
 }
 
 // Skips blank rows.
@@ -60,11 +64,11 @@ pub fn Layout.next_row(self, edit input: csv.Reader) -> Row? {
   }
 }
 
-// The row's cell in each of the layout's columns, trimmed.
+// The row's cell in each of the layout's columns, trimmed. It's empty if the column was left out.
 pub fn Header.pick_cells(self, row: Row) -> List<Text> {
   if row.cells.size != @row.cells.size {
     fail problem(row.line, "a row has a different number of cells than the header")
   }
 
-  @positions.map(at => unicode.trim(row.cells[at]))
+  @positions.map(position => if position is some(at) { unicode.trim(row.cells[at]) } else { "" })
 }
