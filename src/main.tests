@@ -479,3 +479,32 @@ test "once it's retitled, each book has its own row" with scenarios {
     """
   expect_tables(readers, stakes, log, tables)
 }
+
+test "a quote mark that's typed another way doesn't make a second book" with scenarios {
+  log = """
+    manuscript,reader,verdict
+    The “Best” Year,Ana,no
+    "The ""Best"" Year",,
+    Ana's Book,Ana,yes
+    Ana\u{ff40}s Book,Ben,yes
+    ŉ Lewe,Ana,yes
+    ’n Lewe,,
+    ?,,
+
+    """
+  tables = """
+    10% of submissions are strong. Losing one costs 200 h, and advancing a weak one 20 h.
+
+    Manuscript       Next       Chance it's strong
+    The “Best” Year  REJECT     1.5625%
+    Ana's Book       ADVANCE    8/11 (about 72.73%)
+    ŉ Lewe           Ben reads  25%
+    ?                Ana reads  10%
+
+    Reader  New  In hand  Hours now  Expected hours in all
+    Ana       1        0       0.50                   0.50
+    Ben       1        0       2.00                   2.72
+
+    """
+  expect_tables(readers, stakes, log, tables)
+}

@@ -88,6 +88,7 @@ test "nor does a space that's left out, or a Turkish capital" {
 test "nor does a curled apostrophe, a no-break hyphen, a narrow letter or an accent on a dotless i" {
   (first, second) = each(
     ("O'Neil", "O\u{2019}Neil"),
+    ("O`Neil", "O\u{ff40}Neil"),
     ("Anne-Marie", "Anne\u{2011}Marie"),
     ("カトウ", "ｶﾄｳ"),
     ("María", "Marı\u{301}a"),
