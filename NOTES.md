@@ -19,6 +19,8 @@ None.
 11. `--spread` changes only who gets a new reading, and the readers' totals. Every decision, chance,
     `CHECK` and reading in hand stays as it was.
 12. Rows that name different authors are never taken for one manuscript, in any order of the log.
+13. Case, width and the way a quote mark or an apostrophe was typed never make a second manuscript or
+    reader.
 
 ## Other rules
 - Of equally cheap plans, the one with the fewest readings in its chart wins. After that a tie goes
@@ -29,8 +31,9 @@ None.
 - A chance with no % is a share of one, so `1` is 100% and `85` is refused.
 - Hours may be 0, a reader may prefer weak books, and the list may have no readers at all.
 - Names that differ only in case, spacing, invisible characters, the width of their letters or how an
-  accent, an apostrophe or a hyphen was typed are the same reader, and the list is refused. Turkish
-  i, İ, ı and I count as one letter. Names that only look alike, such as Rene and René, are two.
+  accent, a quote mark, an apostrophe or a hyphen was typed are the same reader, and the list is
+  refused. Turkish i, İ, ı and I count as one letter. Names that only look alike, such as Rene and
+  René, are two.
 - A name that's blank, invisible or has a control character is refused. But in a name or a heading, a
   tab, a line break or any run of spaces is read as one space.
 - The list is UTF-8, separated by commas, semicolons, tabs or bars. Its columns may come in any order

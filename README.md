@@ -85,6 +85,10 @@ verdicts between them. Ten thousand manuscripts and eight readers take about a s
 row that gives a title a second author is then refused, and you can retitle one of the books, as
 `Home (Lind)`. A row whose author is empty agrees with any.
 
+Case and width never count in a title, an author or a reader's name. Nor does the way an apostrophe
+was typed, and `"`, `“`, `”` and `„` are one mark, which isn't an apostrophe. **Other spellings still
+differ,** such as `--` for a dash or `«` for `"`, and so make a second book or reader.
+
 ## Spreading the pile
 Readers *tie* for a manuscript when a cheapest plan could begin with any of them, and only their
 place in the list decides. Their numbers needn't be the same. Ordinarily the one who's listed first

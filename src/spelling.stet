@@ -1,20 +1,29 @@
 // Tidies what people type, and says which spellings are the same.
 import unicode
 
-const apostrophes: List<Char> = ['`', '\u{b4}', '\u{2bb}', '\u{2bc}', '\u{2018}', '\u{2019}']
+const apostrophes: List<Char> = ['`', '\u{2bb}', '\u{2bc}', '\u{2018}', '\u{2019}']
+const double_quotes: List<Char> = ['"', '\u{201c}', '\u{201d}', '\u{201e}']
+const acute_accents: List<Char> = ['\u{b4}', '\u{1ffd}']
 const braille_blank: Char = '\u{2800}'
 
 // What's the same however a name is typed.
 pub fn identity(name: Str) -> Text {
   var seen = ""
   for char in name.chars {
-    if is_visible(char) { seen.push_char(with_plain_punctuation(char)) }
+    // An accent by itself stands for an apostrophe, but NFKD would put it on a space.
+    if is_visible(char) {
+      seen.push_char(if acute_accents.has(char) { '\'' } else { char })
+    }
   }
 
   // Turkish pairs i with İ and ı with I, which case folding doesn't. NFKD parts letters from their
   // accents, so that this also finds an i that has one.
   folded = unicode.nfkd(unicode.fold_full(unicode.nfkd(seen))).replace("ı", "i")
-  unicode.graphemes(folded).map(letter => without_dot_on_i(letter)).join("")
+
+  // This comes after folding, which brings out the marks in characters such as ŉ.
+  var plain = ""
+  for char in folded.chars { plain.push_char(with_plain_punctuation(char)) }
+  unicode.graphemes(plain).map(letter => without_dot_on_i(letter)).join("")
 }
 
 // The same for a title, where the breaks between words count: "A Part" isn't "Apart".
@@ -31,6 +40,7 @@ fn is_visible(char: Char) -> Bool {
 
 fn with_plain_punctuation(char: Char) -> Char {
   if apostrophes.has(char) { return '\'' }
+  if double_quotes.has(char) { return '"' }
   if unicode.category(char) == :dash_punctuation { '-' } else { char }
 }
 
