@@ -508,3 +508,36 @@ test "a quote mark that's typed another way doesn't make a second book" with sce
     """
   expect_tables(readers, stakes, log, tables)
 }
+
+test "Dan A and Dana are two readers" with scenarios {
+  log = """
+    manuscript,reader,verdict
+    Salt Road,dan  a,yes
+    Low Water,DANA,no
+    Far Field,Dan A,yes
+    Far Field,Dana,
+
+    """
+  tables = """
+    10% of submissions are strong. Losing one costs 200 h, and advancing a weak one 20 h.
+
+    Manuscript  Next        Chance it's strong
+    Salt Road   Dana reads  25%
+    Low Water   REJECT      2/83 (about 2.41%)
+    Far Field   with Dana   25%
+
+    Reader  New  In hand  Hours now  Expected hours in all
+    Dan A     0        0       0.00                   0.00
+    Dana      1        1       4.00                   4.00
+
+    """
+  expect_tables(readers.replace("Ana", "Dan A").replace("Ben", "Dana"), stakes, log, tables)
+}
+
+test "an unlisted Dana's verdict isn't counted as Dan A's" with scenarios {
+  expect_refusal(
+    readers.replace("Ana", "Dan A"),
+    "{log_header}Salt Road,Dana,yes\n",
+    "pile line 2: \"Dana\" isn't in the list of readers",
+  )
+}
