@@ -1,3 +1,8 @@
+import ./sheet { Problem }
+import ./roster
+import ./reading_log
+import ./away
+
 fn title_with(mark: Str) -> Text { title_identity("Ana{mark}s Book") }
 
 test "no character's case, width or way of joining accents counts" {
@@ -33,4 +38,32 @@ test "marks match if and only if they're ways of typing the same one" {
         == (first, second, one == other)
     }
   }
+}
+
+// The letters of Dana, with `gap` after each one whose bit is set in `breaks`.
+fn broken_name(breaks: Int, gap: Str) -> Text {
+  gaps = [1, 2, 4].map(bit => if (breaks & bit) == 0 { "" } else { gap })
+  "D{gaps[0]}a{gaps[1]}n{gaps[2]}a"
+}
+
+test "the list, the log and --away take two names for one if and only if their breaks agree" {
+  (breaks, other_breaks) = (each(0..8), each(0..8))
+  name = broken_name(breaks, " ")
+  other = unicode.upper(broken_name(other_breaks, each(" ", "  ", "\u{a0}", " \u{200b} ")))
+  list = "name,hours,likes strong,likes weak\n{name},1,90%,10%\n"
+  log = "manuscript,reader,verdict\nSalt,{other},yes\n"
+  alone = roster.read_readers(list)
+  if breaks == other_breaks {
+    expect roster.read_readers("{list}{other},2,80%,20%") fails Problem { line: 3, .. }
+    expect reading_log.read_manuscripts(log, alone)[0].readings == [:liked]
+    expect away.mark(alone, [other])[0].is_away
+    return
+  }
+
+  expect reading_log.read_manuscripts(log, alone) fails Problem { line: 2, .. }
+  expect away.mark(alone, [other]) fails away.Unlisted { .. }
+
+  both = roster.read_readers("{list}{other},2,80%,20%")
+  expect reading_log.read_manuscripts(log, both)[0].readings == [:not_sent, :liked]
+  expect away.mark(both, [other]).map(reader => reader.is_away) == [false, true]
 }
