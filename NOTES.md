@@ -30,10 +30,12 @@ None.
   may seem to miss their total by 0.01. The plan is chosen before any rounding.
 - A chance with no % is a share of one, so `1` is 100% and `85` is refused.
 - Hours may be 0, a reader may prefer weak books, and the list may have no readers at all.
-- Names that differ only in case, spacing, invisible characters, the width of their letters or how an
-  accent, a quote mark, an apostrophe or a hyphen was typed are the same reader, and the list is
-  refused. Turkish i, İ, ı and I count as one letter. Names that only look alike, such as Rene and
-  René, are two.
+- Names that differ only in case, invisible characters, the width of their letters or how an accent,
+  a quote mark, an apostrophe or a hyphen was typed are the same reader, and the list is refused.
+  Turkish i, İ, ı and I count as one letter. Names that only look alike, such as Rene and René, are
+  two.
+- The breaks between a name's words count, in the list, the log and `--away`. Any run of spaces is
+  one break, and an invisible character, such as a zero-width space, is none.
 - A name that's blank, invisible or has a control character is refused. But in a name or a heading, a
   tab, a line break or any run of spaces is read as one space.
 - The list is UTF-8, separated by commas, semicolons, tabs or bars. Its columns may come in any order
@@ -46,8 +48,7 @@ None.
   apart from those who are away. Either output then names those, once each and in the list's order.
 - A reader who's away still needs a valid row, and counts toward the eight.
 - The log's encoding, separators, headings, other columns and blank rows work as the list's do.
-- Titles are tidied, checked and matched as names are, but the breaks between their words count. Any
-  run of spaces is one break, and an invisible character, such as a zero-width space, is none.
+- Titles are tidied, checked and matched as names are.
 - Authors are matched as titles are. The log may have only one `author` column.
 - In the log, a reader's or an author's cell with only invisible characters is empty. Any number of
   rows may list a manuscript without a reader.

@@ -87,7 +87,8 @@ row that gives a title a second author is then refused, and you can retitle one 
 
 Case and width never count in a title, an author or a reader's name. Nor does the way an apostrophe
 was typed, and `"`, `“`, `”` and `„` are one mark, which isn't an apostrophe. **Other spellings still
-differ,** such as `--` for a dash or `«` for `"`, and so make a second book or reader.
+differ,** such as `--` for a dash or `«` for `"`, and so make a second book or reader. The breaks
+between words count too, so `Dan A` and `Dana` are two readers, as are `Mary Ann` and `MaryAnn`.
 
 ## Spreading the pile
 Readers *tie* for a manuscript when a cheapest plan could begin with any of them, and only their

@@ -1,7 +1,7 @@
 // Reads the CSV file that says who has read each manuscript, and who has it in hand.
 import ./desk { Reader }
 import ./sheet { Layout, Problem, Row, problem }
-import ./spelling { identity, title_identity, with_single_spaces }
+import ./spelling { identity, with_single_spaces }
 
 const columns: List<Text> = ["manuscript", "reader", "verdict"]
 
@@ -29,9 +29,7 @@ pub fn read_manuscripts(contents: [u8], readers: [Reader]) -> List<Manuscript> {
   // No manuscript comes twice.
   claim if succeeds {
     every j in 0..result.size {
-      every i in 0..j {
-        title_identity(result[i].title) != title_identity(result[j].title)
-      }
+      every i in 0..j { identity(result[i].title) != identity(result[j].title) }
     }
   }
 
@@ -84,11 +82,11 @@ fn read_title(line: Int, typed: Str) -> Text {
 
 // Two books with one title would share their verdicts, so one could be rejected unread.
 fn check_author(edit bylines: Bylines, line: Int, byline: Byline) {
-  author = title_identity(byline.author)
+  author = identity(byline.author)
   if author.is_empty() { return }
 
-  first = bylines.get_or_insert(title_identity(byline.title), byline)
-  if title_identity(first.author) != author {
+  first = bylines.get_or_insert(identity(byline.title), byline)
+  if identity(first.author) != author {
     fail problem(
       line,
       "{first.title} is by {byline.author} here, but by {first.author} on an earlier row, "
@@ -117,7 +115,7 @@ fn record(edit pile: Pile, entry: Entry, reader_count: Size) {
   claim is_filed(pile, reader_count)
 
   // Only a second row for a manuscript and a reader is refused.
-  spec key = title_identity(entry.title)
+  spec key = identity(entry.title)
   claim fails == (entry.reader is some(who) and reading_in(old pile, key, who) != :not_sent)
 
   // A new manuscript goes last, and the row changes no reading but its own.
@@ -136,7 +134,7 @@ fn record(edit pile: Pile, entry: Entry, reader_count: Size) {
     }
   }
 
-  edit manuscript = pile.get_or_insert(title_identity(entry.title), Manuscript {
+  edit manuscript = pile.get_or_insert(identity(entry.title), Manuscript {
     title: entry.title,
     readings: List.filled(reader_count, Reading.not_sent),
   })
@@ -155,7 +153,7 @@ fn record(edit pile: Pile, entry: Entry, reader_count: Size) {
 
 spec fn is_filed(pile: Pile, reader_count: Int) -> Bool {
   every key, manuscript in pile {
-    key == title_identity(manuscript.title) and manuscript.readings.size == reader_count
+    key == identity(manuscript.title) and manuscript.readings.size == reader_count
   }
 }
 

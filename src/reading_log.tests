@@ -62,7 +62,7 @@ test "the earliest bad row is reported, with the first of its mistakes" {
 
 test "a second row is refused, whatever either says" {
   (first, second) = (each("", "yes", "no"), each("", "yes", "no"))
-  expect summarize("{header}Salt,Ana,{first}\nLow,Ana,no\nsalt,A n a,{second}")
+  expect summarize("{header}Salt,Ana,{first}\nLow,Ana,no\nsalt,aNA,{second}")
     == ["line 4: Salt already has a row for this reader"]
 }
 

@@ -79,8 +79,8 @@ test "a character that can't be seen doesn't make a second reader, or a name" {
   expect summarize("{header}{unseen},1,90%,10%") == ["line 2: the reader has no name"]
 }
 
-test "nor does a space that's left out, or a Turkish capital" {
-  (first, second) = each(("J. R. Ng", "J.R. Ng"), ("Işık", "IŞIK"), ("ipek", "İPEK"))
+test "nor does a Turkish capital" {
+  (first, second) = each(("Işık", "IŞIK"), ("ipek", "İPEK"))
   expect summarize("{header}{first},1,90%,10%\n{second},2,80%,20%")
     == ["line 3: {second} is listed twice"]
 }
@@ -109,7 +109,7 @@ type Retyping =
   | accent_as_apostrophe
   | long_dash
   | full_width
-  | no_spaces
+  | double_spaces
   | unseen_padding
 
 fn retyped(name: Str, retyping: Retyping) -> Text {
@@ -124,7 +124,7 @@ fn retyped(name: Str, retyping: Retyping) -> Text {
     :accent_as_apostrophe => name.replace("'", "\u{b4}")
     :long_dash => name.replace("-", "\u{2013}")
     :full_width => name.char_list().map(char => "{widened(char)}").join("")
-    :no_spaces => name.replace(" ", "")
+    :double_spaces => name.replace(" ", "  ")
     :unseen_padding => name.char_list().map(char => "{char}\u{200b}\u{2800}").join("")
   }
 }
@@ -145,13 +145,19 @@ test "however a name is retyped, it's the same reader, and not another" (steps: 
   for step in steps {
     again = retyped(again, step)
     expect summarize("{header}{name},1,90%,10%\n{again},2,80%,20%")
-      == ["line 3: {again} is listed twice"]
+      == ["line 3: {with_single_spaces(again)} is listed twice"]
     expect read_readers("{header}{other},1,90%,10%\n{again},2,80%,20%").size == 2
   }
 }
 
-test "names that differ by a letter or an accent are different readers" {
-  (first, second) = each(("Ana", "Anna"), ("Rene", "René"), ("Ana B", "Ana C"))
+test "names that differ by a letter, an accent or a break are different readers" {
+  (first, second) = each(
+    ("Ana", "Anna"),
+    ("Rene", "René"),
+    ("Ana B", "Ana C"),
+    ("J. R. Ng", "J.R. Ng"),
+    ("Mary Ann", "MaryAnn"),
+  )
   expect read_readers("{header}{first},1,90%,10%\n{second},2,80%,20%").size == 2
 }
 

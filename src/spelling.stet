@@ -6,10 +6,15 @@ const double_quotes: List<Char> = ['"', '\u{201c}', '\u{201d}', '\u{201e}']
 const acute_accents: List<Char> = ['\u{b4}', '\u{1ffd}']
 const braille_blank: Char = '\u{2800}'
 
-// What's the same however a name is typed.
-pub fn identity(name: Str) -> Text {
+// What's the same however a name or a title is typed. The breaks between words count, so "Dan A"
+// isn't "Dana".
+pub fn identity(text: Str) -> Text {
+  unicode.words(text).map(word => word_identity(word)).filter(word => not word.is_empty()).join(" ")
+}
+
+fn word_identity(word: Str) -> Text {
   var seen = ""
-  for char in name.chars {
+  for char in word.chars {
     // An accent by itself stands for an apostrophe, but NFKD would put it on a space.
     if is_visible(char) {
       seen.push_char(if acute_accents.has(char) { '\'' } else { char })
@@ -26,14 +31,8 @@ pub fn identity(name: Str) -> Text {
   unicode.graphemes(plain).map(letter => without_dot_on_i(letter)).join("")
 }
 
-// The same for a title, where the breaks between words count: "A Part" isn't "Apart".
-pub fn title_identity(title: Str) -> Text {
-  unicode.words(title).map(word => identity(word)).filter(word => not word.is_empty()).join(" ")
-}
-
 fn is_visible(char: Char) -> Bool {
-  not char.is_space()
-    and not unicode.is_default_ignorable(char)
+  not unicode.is_default_ignorable(char)
     and unicode.category(char) != :format
     and char != braille_blank
 }

@@ -3,7 +3,7 @@ import ./roster
 import ./reading_log
 import ./away
 
-fn title_with(mark: Str) -> Text { title_identity("Ana{mark}s Book") }
+fn title_with(mark: Str) -> Text { identity("Ana{mark}s Book") }
 
 test "no character's case, width or way of joining accents counts" {
   set_time_limit(120s)

@@ -5,7 +5,7 @@ import ./planner { Planner, could_read_next }
 import ./prices { Prices }
 import ./reading_log { Manuscript }
 import ./routing { Step, opinions_in, verdicts }
-import ./spelling { title_identity }
+import ./spelling { identity }
 
 // A manuscript, by its position in the pile, and the readers who tie for it.
 data Tie { at: Size, readers: List<Size> }
@@ -31,7 +31,7 @@ pub fn spread_ties(edit planner: Planner, manuscripts: [Manuscript], edit steps:
   }
 
   // Reordering the log mustn't change a step, and it can change which spelling of a title is kept.
-  ties.sort_by(tie => title_identity(manuscripts[tie.at].title))
+  ties.sort_by(tie => identity(manuscripts[tie.at].title))
   for tie in ties {
     reader = least_busy(tie.readers, planner.prices.desk.readers, counts)
     steps[tie.at] = :send(reader)
