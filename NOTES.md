@@ -31,9 +31,9 @@ None.
 - A chance with no % is a share of one, so `1` is 100% and `85` is refused.
 - Hours may be 0, a reader may prefer weak books, and the list may have no readers at all.
 - Names that differ only in case, invisible characters, the width of their letters or how an accent,
-  a quote mark, an apostrophe or a hyphen was typed are the same reader, and the list is refused.
-  Turkish i, İ, ı and I count as one letter. Names that only look alike, such as Rene and René, are
-  two.
+  a quote mark, an apostrophe or a hyphen was typed are the same reader, and the list is refused
+  with both rows' lines. Turkish i, İ, ı and I count as one letter. Names that only look alike, such
+  as Rene and René, are two.
 - The breaks between a name's words count, in the list, the log and `--away`. Any run of spaces is
   one break, and an invisible character, such as a zero-width space, is none.
 - A name that's blank, invisible or has a control character is refused. But in a name or a heading, a

@@ -31,7 +31,7 @@ test "without --strong, it assumes a half and says so" with scenarios {
 test "a mistake in the list exits with 1, and prints no chart" with scenarios {
   with_tool(() => {
     expect run_command("- --lose 1 --advance 1", input: "{readers}ana,1,90%,10%\n")
-      == refusal(1, "line 4: ana is listed twice")
+      == refusal(1, "line 4: ana is listed twice, here and on line 2")
 
     write_file("latin1.csv", concat([readers, [0xe9]]))
     expect run_command("latin1.csv --lose 1 --advance 1")

@@ -73,8 +73,8 @@ fn readers_in(entries: [Entry]) -> List<Reader> {
     reader = read_reader(entry)
 
     // Someone who was listed twice could be asked to read twice.
-    if readers.any(earlier => identity(earlier.name) == identity(reader.name)) {
-      fail problem(entry.line, "{reader.name} is listed twice")
+    if readers.find_where(earlier => identity(earlier.name) == identity(reader.name)) is some(at) {
+      fail problem(entry.line, "{reader.name} is listed twice, here and on line {entries[at].line}")
     }
 
     readers.push(reader)

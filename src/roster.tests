@@ -72,17 +72,23 @@ test "nobody is listed twice, however the name is typed" {
   expect read_readers("{header}Zoë Ng,1,90%,10%\n{name},2,80%,20%") fails Problem { line: 3, .. }
 }
 
+test "a reader who's listed twice is refused with the lines of both rows" {
+  expect summarize("{header}\"Ana\nLi\",1,90%,10%\n\nBen,2,80%,20%\nCy,3,70%,30%\nBEN,2,80%,20%")
+    == ["line 7: BEN is listed twice, here and on line 5"]
+}
+
 test "a character that can't be seen doesn't make a second reader, or a name" {
   unseen = each("\u{200b}", "\u{200d}", "\u{2060}", "\u{feff}", "\u{ad}", "\u{2800}", "\u{fffa}")
   name = each("Zoë{unseen}", "{unseen}Zoë", "Zoe{unseen}\u{308}", "Zoë {unseen}")
-  expect summarize("{header}Zoë,1,90%,10%\n{name},2,80%,20%") == ["line 3: {name} is listed twice"]
+  expect summarize("{header}Zoë,1,90%,10%\n{name},2,80%,20%")
+    == ["line 3: {name} is listed twice, here and on line 2"]
   expect summarize("{header}{unseen},1,90%,10%") == ["line 2: the reader has no name"]
 }
 
 test "nor does a Turkish capital" {
   (first, second) = each(("Işık", "IŞIK"), ("ipek", "İPEK"))
   expect summarize("{header}{first},1,90%,10%\n{second},2,80%,20%")
-    == ["line 3: {second} is listed twice"]
+    == ["line 3: {second} is listed twice, here and on line 2"]
 }
 
 test "nor does a curled apostrophe, a no-break hyphen, a narrow letter or an accent on a dotless i" {
@@ -94,7 +100,7 @@ test "nor does a curled apostrophe, a no-break hyphen, a narrow letter or an acc
     ("María", "Marı\u{301}a"),
   )
   expect summarize("{header}{first},1,90%,10%\n{second},2,80%,20%")
-    == ["line 3: {second} is listed twice"]
+    == ["line 3: {second} is listed twice, here and on line 2"]
 }
 
 // What a keyboard, autocorrect or a paste can do to a name.
@@ -145,7 +151,7 @@ test "however a name is retyped, it's the same reader, and not another" (steps: 
   for step in steps {
     again = retyped(again, step)
     expect summarize("{header}{name},1,90%,10%\n{again},2,80%,20%")
-      == ["line 3: {with_single_spaces(again)} is listed twice"]
+      == ["line 3: {with_single_spaces(again)} is listed twice, here and on line 2"]
     expect read_readers("{header}{other},1,90%,10%\n{again},2,80%,20%").size == 2
   }
 }
