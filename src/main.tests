@@ -541,3 +541,11 @@ test "an unlisted Dana's verdict isn't counted as Dan A's" with scenarios {
     "pile line 2: \"Dana\" isn't in the list of readers",
   )
 }
+
+test "a ditto mark doesn't become a manuscript" with scenarios {
+  expect_refusal(
+    readers,
+    "{log_header}Salt Road,Ben,no\n\"\"\"\",Ana,yes\nLow Water,Ana,yes\n\"\"\"\",Ben,yes\n",
+    "pile line 3: the title must be written out, and not be a ditto mark",
+  )
+}
