@@ -1,3 +1,4 @@
+import random
 import ./samples { desk_of }
 
 const header = "manuscript,reader,verdict\n"
@@ -143,4 +144,24 @@ test "the author's heading is matched like the others, and may not come twice" {
   ) fails Problem { line: 3, .. }
   expect summarize("{heading},author,{header}".replace(",", separator))
     == ["line 1: two columns have the same name"]
+}
+
+const ditto_marks = "\"“”„\u{201f}«»‹›「」\u{ff02}\u{ff62}'`´ʻʼ‘’‚\u{ff07}\u{ff40}\u{3003}"
+
+test "a title of nothing but marks is refused, and one with anything more is kept" (seed: u64) {
+  var rng = random.new(seed), title = ""
+  gaps = ["", "", " ", "\u{a0}", "\u{3000}", "\u{200b}"]
+  marks = ditto_marks.char_list()
+  for _ in 0..=rng.below(4) {
+    title.add("{gaps[rng.below(gaps.size)]}{marks[rng.below(marks.size)]}")
+  }
+
+  cell = title.replace("\"", "\"\"")
+  expect summarize("author,{header},Salt,Ana,yes\nNg,\"{cell}\",Dee,maybe")
+    == ["line 3: the title must be written out, and not be a ditto mark"]
+
+  for more in ["?", "Salem", "1", "-", ",", "ŉ", "々"] {
+    expect read_manuscripts("{header}\"{cell}{more}\",,\n{more},,\n\"{more}{cell}\",,", []).size
+      == 3
+  }
 }
