@@ -1,7 +1,9 @@
 # Notes
 
 ## Open questions
-None.
+- **Which marks are quote marks?** The ticket names four that count as one, and says that other
+  spellings differ, so `«Best»` and `"Best"` are two titles. But it doesn't list the marks that make
+  a ditto. Any that Unicode calls a quotation mark does, so the title `»` is refused.
 
 ## Rules that must always hold
 1. No other way of passing a manuscript among these readers costs less, on average, than the chart.
@@ -49,7 +51,8 @@ None.
 - A reader who's away still needs a valid row, and counts toward the eight.
 - The log's encoding, separators, headings, other columns and blank rows work as the list's do.
 - Titles are tidied, checked and matched as names are.
-- Authors are matched as titles are. The log may have only one `author` column.
+- Authors are matched as titles are. But they aren't checked, so a ditto mark is an author like any
+  other. The log may have only one `author` column.
 - In the log, a reader's or an author's cell with only invisible characters is empty. Any number of
   rows may list a manuscript without a reader.
 - The mistake that's reported in a log is on its earliest bad row.

@@ -85,6 +85,9 @@ verdicts between them. Ten thousand manuscripts and eight readers take about a s
 row that gives a title a second author is then refused, and you can retitle one of the books, as
 `Home (Lind)`. A row whose author is empty agrees with any.
 
+A title has to be written out on each row. One that has nothing but quote marks, apostrophes, `〃` and
+spaces is refused, but **any other way of writing ditto,** such as `do.`, is taken as a title.
+
 Case and width never count in a title, an author or a reader's name. Nor does the way an apostrophe
 was typed, and `"`, `“`, `”` and `„` are one mark, which isn't an apostrophe. **Other spellings still
 differ,** such as `--` for a dash or `«` for `"`, and so make a second book or reader. The breaks

@@ -1,7 +1,7 @@
 // Reads the CSV file that says who has read each manuscript, and who has it in hand.
 import ./desk { Reader }
 import ./sheet { Layout, Problem, Row, problem }
-import ./spelling { identity, with_single_spaces }
+import ./spelling { identity, is_ditto, with_single_spaces }
 
 const columns: List<Text> = ["manuscript", "reader", "verdict"]
 
@@ -72,9 +72,14 @@ fn line_break_if_blank(row: Row) -> Problem? {
 
 fn read_title(line: Int, typed: Str) -> Text {
   title = with_single_spaces(typed)
-  if identity(title).is_empty() { fail problem(line, "the manuscript has no title") }
+  key = identity(title)
+  if key.is_empty() { fail problem(line, "the manuscript has no title") }
   if title.char_list().any(char => char.is_unsafe_to_print()) {
     fail problem(line, "the title has a control character in it")
+  }
+
+  if is_ditto(key) {
+    fail problem(line, "the title must be written out, and not be a ditto mark")
   }
 
   title

@@ -161,7 +161,7 @@ test "a title of nothing but marks is refused, and one with anything more is kep
     == ["line 3: the title must be written out, and not be a ditto mark"]
 
   for more in ["?", "Salem", "1", "-", ",", "ŉ", "々"] {
-    expect read_manuscripts("{header}\"{cell}{more}\",,\n{more},,\n\"{more}{cell}\",,", []).size
-      == 3
+    rows = ["{cell}{more}", "{more}", "{more}{cell}"].map(it => "\"{it}\",,\n")
+    expect read_manuscripts(header + rows.join(""), []).size == 3
   }
 }

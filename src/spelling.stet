@@ -5,6 +5,11 @@ const apostrophes: List<Char> = ['`', '\u{2bb}', '\u{2bc}', '\u{2018}', '\u{2019
 const double_quotes: List<Char> = ['"', '\u{201c}', '\u{201d}', '\u{201e}']
 const acute_accents: List<Char> = ['\u{b4}', '\u{1ffd}']
 const braille_blank: Char = '\u{2800}'
+const ditto_sign: Char = '\u{3003}'
+
+// Every language's quote marks, with ' and " among them, as the first and last codes of each range.
+const quote_ranges =
+  unicode.property_ranges("Quotation_Mark") else panic("Unicode has that property")
 
 // What's the same however a name or a title is typed. The breaks between words count, so "Dan A"
 // isn't "Dana".
@@ -45,6 +50,15 @@ fn with_plain_punctuation(char: Char) -> Char {
 
 fn without_dot_on_i(letter: Str) -> Text {
   if letter.starts_with("i") { letter.replace("\u{307}", "") } else { letter }
+}
+
+// Whether a text, given by its identity, has nothing but the marks that stand for "as above".
+pub fn is_ditto(key: Str) -> Bool {
+  key.char_list().all(char => char == ' ' or char == ditto_sign or is_quote_mark(char))
+}
+
+fn is_quote_mark(char: Char) -> Bool {
+  quote_ranges.chunks(2).any(range => range[0] <= Int(char) <= range[1])
 }
 
 // Pasted text may have a double or a no-break space, or be wrapped, and still says the same.
