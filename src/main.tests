@@ -549,3 +549,31 @@ test "a ditto mark doesn't become a manuscript" with scenarios {
     "pile line 3: the title must be written out, and not be a ditto mark",
   )
 }
+
+test "a stray quote is blamed on its own row, and not on a later one that's good" with scenarios {
+  log = """
+    manuscript,reader,verdict,date
+    Salt Road,Ana,yes,3 May
+    Low Water,Ana,no,"
+    Tin Orchard,Ana,yes,4 May
+    Far Field,Ana,yes,4 May
+    "Love, Again",Ana,no,5 May
+
+    """
+  expect_refusal(readers, log, "pile line 3: there's text after a cell's closing quote")
+}
+
+test "so it is in the list" with scenarios {
+  list = """
+    name,hours,likes strong,likes weak,notes
+    Ana,0.5,90%,30%,intern
+    Ben,2,80%,10%,"
+    Cy,3,90%,20%,editor
+    "Dee, Jr.",3,90%,20%,editor
+
+    """
+  with_tool(() => {
+    expect run_command("- {stakes}", input: list)
+      == refusal(1, "line 3: there's text after a cell's closing quote")
+  })
+}
