@@ -1,0 +1,59 @@
+import random
+import ./reading_log
+import ./roster
+
+const good_notes: List<Text> = ["", "fine", "\"well, yes\"", "\"a \"\"b\"\"\"", "\"\""]
+
+// None of these begins with a quote that could close an earlier stray one, and leave valid CSV.
+const bad_notes: List<Text> = [
+  "\"open",
+  "5\" tall",
+  "\"shut\"x",
+  "\"two\nlines\"x",
+  "\"two\nlines\",x\"",
+  "\"two\n\nlines\",\"open",
+]
+
+data Damaged { text: Text, line: Int }
+
+// Gives each row a note. One is badly quoted, and so may any that follow it be. `line` is the
+// first line of that row, which may be the header.
+fn with_bad_quoting(rows: [Text], notes: [Text], seed: u64) -> Damaged {
+  var rng = random.new(seed), text = "", line = 0
+  first_bad = rng.below(rows.size)
+  for at, row in rows {
+    text.add(["", "", "\n", ",,\n"][rng.below(4)])
+    if at == first_bad { line = text.count("\n") + 1 }
+    is_bad = at == first_bad or (at > first_bad and rng.below(4) == 0)
+    choices = if is_bad { bad_notes[..] } else { notes }
+    text.add("{row},{choices[rng.below(choices.size)]}\n")
+  }
+
+  separator = separators[rng.below(separators.size)]
+  line_end = if rng.below(2) == 0 { "\n" } else { "\r\n" }
+  Damaged { text: text.replace(",", "{Char(separator)}").replace("\n", line_end), line }
+}
+
+fn list_rows() -> List<Text> {
+  List.filled_by(7, i => if i == 0 {
+    "name,hours,likes strong,likes weak"
+  } else {
+    "R{i},1,90%,10%"
+  })
+}
+
+test "bad quoting in a log is refused on the first line of the earliest bad row" (seed: u64) {
+  rows =
+    List<Text>.filled_by(7, i => if i == 0 { "manuscript,reader,verdict" } else { "Book {i},," })
+  log = with_bad_quoting(rows, good_notes, seed)
+  expect reading_log.read_manuscripts(log.text, []) fails Problem { line, message }
+    and line == log.line
+    and message.contains("quote")
+}
+
+test "so it is in a list, where a good row may take several lines too" (seed: u64) {
+  list = with_bad_quoting(list_rows(), good_notes + ["\"part\ntime\""], seed)
+  expect roster.read_readers(list.text) fails Problem { line, message }
+    and line == list.line
+    and message.contains("quote")
+}
