@@ -23,6 +23,7 @@
 12. Rows that name different authors are never taken for one manuscript, in any order of the log.
 13. Case, width and the way a quote mark or an apostrophe was typed never make a second manuscript or
     reader.
+14. A refusal for bad quoting gives the first line of the earliest bad row.
 
 ## Other rules
 - Of equally cheap plans, the one with the fewest readings in its chart wins. After that a tie goes

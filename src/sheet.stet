@@ -56,7 +56,8 @@ pub fn Layout.read_header(self, edit input: csv.Reader) -> Header {
 // Skips blank rows.
 pub fn Layout.next_row(self, edit input: csv.Reader) -> Row? {
   loop {
-    has_row = input.next() catch e { fail problem(e.line, "{e.kind.message()}") }
+    // The failure's own line is where the reader gave up, which may be far below a stray quote.
+    has_row = input.next() catch e { fail problem(input.line, "{e.kind.message()}") }
     if not has_row { return none }
     row = Row { line: input.line, cells: input.row }
     if @screen(row) is some(mistake) { fail mistake }
