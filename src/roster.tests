@@ -187,6 +187,12 @@ test "a row that isn't CSV refuses the list, and doesn't just end it" {
   expect read_readers("{header}Ana,1,90%,10%\n{row}\nCy,3,70%,30%") fails Problem { line: 3, .. }
 }
 
+test "bad quoting isn't reported ahead of an earlier row's mistake" {
+  earlier = header + each("Ana,x,90%,10%", ",1,90%,10%", "Ana,1", "Ana,1,1,0\nana,1,1,0")
+  later = each("\"Ben,2,80%,20%", "B\"en,2,80%,20%", "\"Ben,2,80%,20%\nCy\",3,70%,30%")
+  expect summarize("{earlier}\n{later}") == summarize(earlier)
+}
+
 test "two ditto marks don't hide the reader between them" {
   text = "{header.trim()},notes\nAna,1,90%,30%,part time\nBen,2,80%,10%,\"\nCy,1,99%,1%,\"\n"
   expect summarize(text) == ["line 3: a quote isn't closed until another reader's row"]
