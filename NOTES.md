@@ -56,7 +56,8 @@
   other. The log may have only one `author` column.
 - In the log, a reader's or an author's cell with only invisible characters is empty. Any number of
   rows may list a manuscript without a reader.
-- The mistake that's reported in a log is on its earliest bad row.
+- The mistake that's reported in a log is on its earliest bad row. So it is in the list, except that
+  a row of the wrong width is reported ahead of an earlier row's name or numbers.
 - A row's mistakes are looked for in this order: its width, its title, a second author, an unlisted
   reader, another verdict than yes or no, a verdict without a reader, a second row for that
   manuscript and reader (even one who's away), and a cell of several lines. The last also refuses a

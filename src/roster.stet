@@ -31,7 +31,13 @@ fn read_entries(text: Str) -> List<Entry> {
   var input = layout.open(text)
   header = layout.read_header(edit input)
   var entries = List<Entry>()
-  while layout.next_row(edit input) is some(row) {
+  loop {
+    next = layout.next_row(edit input) catch bad_quoting {
+      _ = readers_in(entries)  // An earlier row's mistake is reported first.
+      fail bad_quoting
+    }
+
+    row = next else break
     cells = header.pick_cells(row)
     entries.push(Entry {
       line: row.line,
