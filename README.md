@@ -113,7 +113,7 @@ back, but their verdicts stand. Without `--pile`, you get the chart for the list
 
 ## What's proved
 The proofs start from the rows that were found in your files, and stop short of laying out the
-output. They don't cover which spellings count as the same reader or the same manuscript, so a book
+output. They don't cover which spellings count as the same reader, author or manuscript, so a book
 that's logged under two different titles could go to someone who has read it.
 
 **What's typed**
@@ -129,6 +129,8 @@ that's logged under two different titles could go to someone who has read it.
 - Recording a row of the log changes only what that reader has done with that manuscript, and fails
   if the two already have a row. A new title goes last, and none comes twice. That every row does get
   recorded, so that no verdict or manuscript is lost, is only tested.
+- Once each row's title and author have been found, a log that gives one title two authors is never
+  accepted, in any order. That a log whose authors agree is accepted is only tested.
 
 **The plan,** for any desk, among the readers who aren't away
 - Nobody reads the same manuscript twice or while they're away, and every route ends in a decision.
@@ -170,10 +172,11 @@ hours are (`ways` in `src/desk.stet`, and `src/expected.stet`), and what the rou
 
 ## What's only tested
 - Reading the file and the command line, finding the rows and columns, noticing stray quotes, tidying
-  spaces, and matching names and titles. So is that none of this crashes.
+  spaces, and matching names, titles and authors. So is that none of this crashes.
 - Laying out the chart's and the pile's tables, with none left out, and the sentences around them.
   So is the choice between a percentage and a fraction in lowest terms.
-- Reading a log row's title, reader and verdict, and refusing a bad log with the right line number.
+- Reading a log row's title, author, reader and verdict, refusing a ditto mark as a title, and giving
+  the right line number when a list or a log is refused.
 - Every figure in the table of readers, and that reordering the log changes no step, chance or
   hours. So is that routing the pile finishes, and doesn't crash.
 - Which of the tied readers `--spread` gives a manuscript to. Finding just those who tie and

@@ -33,6 +33,19 @@ pub fn read_manuscripts(contents: [u8], readers: [Reader]) -> List<Manuscript> {
     }
   }
 
+  // Rows that name different authors are never taken for one manuscript.
+  claim before record(_, entry, _) {
+    last check_author(_, line, byline) returned _
+      and line == entry.line
+      and byline.title == entry.title
+  }
+
+  claim if succeeds {
+    every check_author(_, _, one) returned _ {
+      every check_author(_, _, other) returned _ { not one.contradicts(other) }
+    }
+  }
+
   text = contents.utf8() else fail problem(first_bad_line(contents), "the log isn't UTF-8 text")
 
   // A cell of several lines is the last of a row's mistakes to be reported, so only the rows that
@@ -45,6 +58,8 @@ pub fn read_manuscripts(contents: [u8], readers: [Reader]) -> List<Manuscript> {
   people = readers.map(reader => identity(reader.name))
   var pile = Pile(), bylines = Bylines()
   while layout.next_row(edit input) is some(row) {
+    invariant every check_author(_, _, byline) returned _ { byline.is_known_to(bylines) }
+
     cells = header.pick_cells(row)
     title = read_title(row.line, cells[0])
     check_author(edit bylines, row.line, Byline { title, author: with_single_spaces(cells[3]) })
@@ -87,6 +102,18 @@ fn read_title(line: Int, typed: Str) -> Text {
 
 // Two books with one title would share their verdicts, so one could be rejected unread.
 fn check_author(edit bylines: Bylines, line: Int, byline: Byline) {
+  // Only a second author is refused.
+  claim fails
+    == ((old bylines).get(identity(byline.title)) is some(first) and byline.contradicts(first))
+  proved require are_filed(bylines)
+  claim are_filed(bylines)
+
+  // Its author is known from now on, and none is forgotten.
+  claim if succeeds { byline.is_known_to(bylines) }
+  claim every other: Byline {
+    if other.is_known_to(old bylines) { other.is_known_to(bylines) }
+  }
+
   author = identity(byline.author)
   if author.is_empty() { return }
 
@@ -160,6 +187,25 @@ spec fn is_filed(pile: Pile, reader_count: Int) -> Bool {
   every key, manuscript in pile {
     key == identity(manuscript.title) and manuscript.readings.size == reader_count
   }
+}
+
+spec fn are_filed(bylines: Bylines) -> Bool {
+  every key, byline in bylines { key == identity(byline.title) and byline.names_an_author() }
+}
+
+spec fn Byline.names_an_author(self) -> Bool { not identity(@author).is_empty() }
+
+spec fn Byline.is_known_to(self, bylines: Bylines) -> Bool {
+  not @names_an_author()
+    or (bylines.get(identity(@title)) is some(first)
+      and identity(first.author) == identity(@author))
+}
+
+spec fn Byline.contradicts(self, other: Byline) -> Bool {
+  identity(@title) == identity(other.title)
+    and @names_an_author()
+    and other.names_an_author()
+    and identity(@author) != identity(other.author)
 }
 
 spec fn reading_in(pile: Pile, key: Text, reader: Int) -> Reading {
