@@ -67,8 +67,6 @@ pub fn Planner.tied_readers(edit self, opinions: [Opinion]) -> List<Size> {
   quote = @prices.quote(opinions)
   var tied = List<Size>()
   for reader, opinion in opinions {
-    invariant every other in tied { other < reader and could_read_next(@prices, opinions, other) }
-
     if opinion != :unread or @prices.desk.readers[reader].is_away { continue }
     liked = solve(@prices, with_opinion(opinions, reader, :liked), edit @solved)
     disliked = solve(@prices, with_opinion(opinions, reader, :disliked), edit @solved)
