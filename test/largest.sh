@@ -61,3 +61,15 @@ grep -qxE 'R8 +81 +2499 +1290.00 +~1537.41' out
 { head -n 1 pile.csv; tail -n +2 pile.csv | sort -r; } |
   "$PROGRAM" alike.csv --strong 50% --lose 1000 --advance 1000 --pile - --spread > reordered
 test "$(sort out)" = "$(sort reordered)"
+
+# Nor do authors, until the last row gives the first book a second one.
+awk -F, '{ print $0 "," (NR == 1 ? "author" : "Author of " $1) }' pile.csv > authors.csv
+"$PROGRAM" alike.csv --strong 50% --lose 1000 --advance 1000 --pile authors.csv --spread > credited
+cmp out credited
+
+echo 'Book 0,,,M. Lind' >> authors.csv
+code=0
+"$PROGRAM" alike.csv --lose 1000 --advance 1000 --pile authors.csv > out 2> errors || code=$?
+test "$code" = 1
+test ! -s out
+grep -q "pile line $(grep -c '' authors.csv): Book 0 is by M. Lind here, but by Author of Book 0" errors
