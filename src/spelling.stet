@@ -18,6 +18,17 @@ pub fn identity(text: Str) -> Text {
 }
 
 fn word_identity(word: Str) -> Text {
+  // Most words are ASCII, which needs none of Unicode's tables to fold.
+  folded = if word.is_ascii() { word.lower_ascii() } else { fold(word) }
+
+  // This comes after folding, which brings out the marks in characters such as ŉ.
+  var plain = ""
+  for char in folded.chars { plain.push_char(with_plain_punctuation(char)) }
+  plain
+}
+
+// Leaves out case, width, invisible characters and how an accent was typed.
+fn fold(word: Str) -> Text {
   var seen = ""
   for char in word.chars {
     // An accent by itself stands for an apostrophe, but NFKD would put it on a space.
@@ -29,11 +40,7 @@ fn word_identity(word: Str) -> Text {
   // Turkish pairs i with İ and ı with I, which case folding doesn't. NFKD parts letters from their
   // accents, so that this also finds an i that has one.
   folded = unicode.nfkd(unicode.fold_full(unicode.nfkd(seen))).replace("ı", "i")
-
-  // This comes after folding, which brings out the marks in characters such as ŉ.
-  var plain = ""
-  for char in folded.chars { plain.push_char(with_plain_punctuation(char)) }
-  unicode.graphemes(plain).map(letter => without_dot_on_i(letter)).join("")
+  unicode.graphemes(folded).map(letter => without_dot_on_i(letter)).join("")
 }
 
 fn is_visible(char: Char) -> Bool {

@@ -67,3 +67,8 @@ test "the list, the log and --away take two names for one if and only if their b
   expect reading_log.read_manuscripts(log, both)[0].readings == [:not_sent, :liked]
   expect away.mark(both, [other]).map(reader => reader.is_away) == [false, true]
 }
+
+test "an ASCII word folds as it would by Unicode's tables" {
+  word = "I{Char(u8(each(0..128)))}z"
+  expect fold(word) == word.lower_ascii()
+}
