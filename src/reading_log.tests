@@ -1,5 +1,7 @@
 import random
-import ./samples { desk_of }
+import server/scenarios
+import ./main { expect_refusal, expect_tables }
+import ./samples { desk_of, log_header, two_listed, usual_options }
 
 const header = "manuscript,reader,verdict\n"
 const several_lines = "a cell runs over several lines, so a stray quote may be hiding verdicts"
@@ -164,4 +166,54 @@ test "a title of nothing but marks is refused, and one with anything more is kep
     rows = ["{cell}{more}", "{more}", "{more}{cell}"].map(it => "\"{it}\",,\n")
     expect read_manuscripts(header + rows.join(""), []).size == 3
   }
+}
+
+test "a ditto mark doesn't become a manuscript" with scenarios {
+  expect_refusal(
+    two_listed,
+    "{log_header}Salt Road,Ben,no\n\"\"\"\",Ana,yes\nLow Water,Ana,yes\n\"\"\"\",Ben,yes\n",
+    "pile line 3: the title must be written out, and not be a ditto mark",
+  )
+}
+
+test "a book isn't rejected unread because another has its title" with scenarios {
+  log = """
+    manuscript,author,reader,verdict
+    Home,J. Okoro,Ana,no
+    Salt Road,M. Lind,Ana,yes
+    Home,,,
+    home,M. Lind,,
+
+    """
+  expect_refusal(
+    two_listed,
+    log,
+    "pile line 5: Home is by M. Lind here, but by J. Okoro on an earlier row, so retitle one",
+  )
+}
+
+test "once it's retitled, each book has its own row" with scenarios {
+  log = """
+    Manuscript,Reader,Verdict,Author
+    Home,,,
+    Home,Ana,yes,J. Okoro
+    Home (Lind),,,M. Lind
+    home,Ben,yes,j.  okoro
+    Salt Road,Ana,no,J. Okoro
+
+    """
+  tables = """
+    10% of submissions are strong. Losing one costs 200 h, and advancing a weak one 20 h.
+
+    Manuscript   Next       Chance it's strong
+    Home         ADVANCE    8/11 (about 72.73%)
+    Home (Lind)  Ana reads  10%
+    Salt Road    REJECT     1.5625%
+
+    Reader  New  In hand  Hours now  Expected hours in all
+    Ana       1        0       0.50                   0.50
+    Ben       0        0       0.00                   0.72
+
+    """
+  expect_tables(two_listed, usual_options, log, tables)
 }

@@ -1,8 +1,18 @@
-// Desks and plans for the tests to share.
+// Files, desks and plans for the tests to share.
 import ./chance { Chance }
 import ./desk { Desk, Reader }
 import ./fraction { Fraction }
 import ./plan { Plan }
+
+pub const list_header = "name,hours,likes strong,likes weak\n"
+pub const log_header = "manuscript,reader,verdict\n"
+
+pub const two_listed = "{list_header}Ana,0.5,90%,30%\nBen,2,4/5,0.1\n"
+pub const three_listed = "{two_listed}Cy,3,90%,20%\n"
+pub const interns_listed = "{list_header}Ana,0.5,90%,30%\nBen,0.5,90%,30%\n"
+
+// With `two_listed`, these options give the desk of `two_readers`.
+pub const usual_options = "--strong 10% --lose 200 --advance 20"
 
 pub fn number(text: Str) -> Fraction { Fraction.read(text) else panic("that's a number") }
 pub fn percent(text: Str) -> Chance { Chance.read(text) else panic("that's a chance") }

@@ -1,6 +1,9 @@
 import random
+import server/scenarios { run_command }
+import ./main { expect_refusal, refusal, with_tool }
 import ./reading_log
 import ./roster
+import ./samples { two_listed, usual_options }
 
 const good_notes: List<Text> = ["", "fine", "\"well, yes\"", "\"a \"\"b\"\"\"", "\"\""]
 
@@ -56,4 +59,32 @@ test "so it is in a list, where a good row may take several lines too" (seed: u6
   expect roster.read_readers(list.text) fails Problem { line, message }
     and line == list.line
     and message.contains("quote")
+}
+
+test "a stray quote is blamed on its own row, and not on a later one that's good" with scenarios {
+  log = """
+    manuscript,reader,verdict,date
+    Salt Road,Ana,yes,3 May
+    Low Water,Ana,no,"
+    Tin Orchard,Ana,yes,4 May
+    Far Field,Ana,yes,4 May
+    "Love, Again",Ana,no,5 May
+
+    """
+  expect_refusal(two_listed, log, "pile line 3: there's text after a cell's closing quote")
+}
+
+test "so it is in the list" with scenarios {
+  list = """
+    name,hours,likes strong,likes weak,notes
+    Ana,0.5,90%,30%,intern
+    Ben,2,80%,10%,"
+    Cy,3,90%,20%,editor
+    "Dee, Jr.",3,90%,20%,editor
+
+    """
+  with_tool(() => {
+    expect run_command("- {usual_options}", input: list)
+      == refusal(1, "line 3: there's text after a cell's closing quote")
+  })
 }

@@ -1,3 +1,6 @@
+import server/scenarios
+import ./main { expect_refusal, expect_tables }
+import ./samples { log_header, two_listed, usual_options }
 import ./sheet { Problem }
 import ./roster
 import ./reading_log
@@ -71,4 +74,71 @@ test "the list, the log and --away take two names for one if and only if their b
 test "an ASCII word folds as it would by Unicode's tables" {
   word = "I{Char(u8(each(0..128)))}z"
   expect fold(word) == word.lower_ascii()
+}
+
+test "a quote mark that's typed another way doesn't make a second book" with scenarios {
+  log = """
+    manuscript,reader,verdict
+    The “Best” Year,Ana,no
+    "The ""Best"" Year",,
+    Ana's Book,Ana,yes
+    Ana\u{ff40}s Book,Ben,yes
+    ŉ Lewe,Ana,yes
+    ’n Lewe,,
+    ?,,
+
+    """
+  tables = """
+    10% of submissions are strong. Losing one costs 200 h, and advancing a weak one 20 h.
+
+    Manuscript       Next       Chance it's strong
+    The “Best” Year  REJECT     1.5625%
+    Ana's Book       ADVANCE    8/11 (about 72.73%)
+    ŉ Lewe           Ben reads  25%
+    ?                Ana reads  10%
+
+    Reader  New  In hand  Hours now  Expected hours in all
+    Ana       1        0       0.50                   0.50
+    Ben       1        0       2.00                   2.72
+
+    """
+  expect_tables(two_listed, usual_options, log, tables)
+}
+
+test "Dan A and Dana are two readers" with scenarios {
+  log = """
+    manuscript,reader,verdict
+    Salt Road,dan  a,yes
+    Low Water,DANA,no
+    Far Field,Dan A,yes
+    Far Field,Dana,
+
+    """
+  tables = """
+    10% of submissions are strong. Losing one costs 200 h, and advancing a weak one 20 h.
+
+    Manuscript  Next        Chance it's strong
+    Salt Road   Dana reads  25%
+    Low Water   REJECT      2/83 (about 2.41%)
+    Far Field   with Dana   25%
+
+    Reader  New  In hand  Hours now  Expected hours in all
+    Dan A     0        0       0.00                   0.00
+    Dana      1        1       4.00                   4.00
+
+    """
+  expect_tables(
+    two_listed.replace("Ana", "Dan A").replace("Ben", "Dana"),
+    usual_options,
+    log,
+    tables,
+  )
+}
+
+test "an unlisted Dana's verdict isn't counted as Dan A's" with scenarios {
+  expect_refusal(
+    two_listed.replace("Ana", "Dan A"),
+    "{log_header}Salt Road,Dana,yes\n",
+    "pile line 2: \"Dana\" isn't in the list of readers",
+  )
 }
