@@ -3,45 +3,33 @@ import server/scenarios
 import ./main { expect_refusal, expect_tables }
 import ./samples { desk_of, log_header, two_listed, usual_options }
 
-const header = "manuscript,reader,verdict\n"
 const several_lines = "a cell runs over several lines, so a stray quote may be hiding verdicts"
 
-fn summarize(text: [u8]) -> List<Text> {
+// Each manuscript on one line, with Ana's and O'Neil's readings, or else the refusal.
+pub fn summarize_log(text: [u8]) -> List<Text> {
   readers = desk_of(["Ana 1 90% 30%", "O'Neil 2 80% 10%"], "50%", "1", "1").readers
   manuscripts = read_manuscripts(text, readers) catch e { return ["line {e.line}: {e.message}"] }
   manuscripts.map(it => "{it.title}|{it.readings[0].name}|{it.readings[1].name}")
 }
 
 test "each manuscript comes once, where and as it was first mentioned" {
-  expect summarize(
-    "{header}Tin  Orchard,,\nSalt,ana,YES\ntin orchard,o\u{2019}neil,No\n"
+  expect summarize_log(
+    "{log_header}Tin  Orchard,,\nSalt,ana,YES\ntin orchard,o\u{2019}neil,No\n"
       + "SALT,O'Neil,\nSalt,,\nSalt,\u{200b},\nLow,,"
   ) == ["Tin Orchard|not_sent|disliked", "Salt|liked|in_hand", "Low|not_sent|not_sent"]
-  expect summarize(header) == []
+  expect summarize_log(log_header) == []
 }
 
 test "a spreadsheet's export is read as it comes" {
   text =
     "\u{feff};;\r\n Verdict;Date;READER;Manuscript\r\n\r\n yes\u{a0};3 May; Ana ;Salt\r\n;;;\r\n"
-  expect summarize(text.replace(";", each(",", ";", "\t", "|"))) == ["Salt|liked|not_sent"]
-}
-
-test "a title is the same however it's typed" {
-  again =
-    each("ZOË'S  WAR", "Zoe\u{308}\u{2019}s\u{a0}War", "Zoë's \u{200b} W\u{ad}ar", "Ｚoë's\tWar")
-  expect summarize("{header}Zoë's War,Ana,yes\n{again},O'Neil,no") == ["Zoë's War|liked|disliked"]
-}
-
-test "but the breaks between its words count, and so do its accents" {
-  (first, second) = each(("A Part", "Apart"), ("Now Here", "No Where"), ("Resume", "Résumé"))
-  expect summarize("{header}{first},Ana,yes\n{second},Ana,no")
-    == ["{first}|liked|not_sent", "{second}|disliked|not_sent"]
+  expect summarize_log(text.replace(";", each(",", ";", "\t", "|"))) == ["Salt|liked|not_sent"]
 }
 
 test "a bad header is refused" {
-  expect summarize(each("", "Salt,Ana,yes", "manuscript,reader", "manuscript,\"a\nb\""))
+  expect summarize_log(each("", "Salt,Ana,yes", "manuscript,reader", "manuscript,\"a\nb\""))
     == ["line 1: the first row must name the columns: manuscript, reader, verdict"]
-  expect summarize("Reader,{header}") == ["line 1: two columns have the same name"]
+  expect summarize_log("Reader,{log_header}") == ["line 1: two columns have the same name"]
 }
 
 test "the earliest bad row is reported, with the first of its mistakes" {
@@ -59,34 +47,34 @@ test "the earliest bad row is reported, with the first of its mistakes" {
     ("Salt,O'Neil,no", several_lines),
     ("Salt,,", several_lines),
   )
-  expect summarize("notes,{header},Salt,Ana,yes\n\n\"a\nb\",{row}\nshort\n\"")
+  expect summarize_log("notes,{log_header},Salt,Ana,yes\n\n\"a\nb\",{row}\nshort\n\"")
     == ["line 4: {reason}"]
 }
 
 test "a second row is refused, whatever either says" {
   (first, second) = (each("", "yes", "no"), each("", "yes", "no"))
-  expect summarize("{header}Salt,Ana,{first}\nLow,Ana,no\nsalt,aNA,{second}")
+  expect summarize_log("{log_header}Salt,Ana,{first}\nLow,Ana,no\nsalt,aNA,{second}")
     == ["line 4: Salt already has a row for this reader"]
 }
 
 test "ditto marks don't hide the verdicts between them" {
-  text = "{header.trim()},date\nSalt,Ana,yes,3 May\nLow,Ana,no,\"\nTin,Ana,no,\"\n"
-  expect summarize(text.replace("\n", each("\n", "\r\n"))) == ["line 3: {several_lines}"]
+  text = "{log_header.trim()},date\nSalt,Ana,yes,3 May\nLow,Ana,no,\"\nTin,Ana,no,\"\n"
+  expect summarize_log(text.replace("\n", each("\n", "\r\n"))) == ["line 3: {several_lines}"]
 }
 
 test "nor may a title, a heading or a blank row take several lines" {
   end = each("\n", "\r\n", "\r")
-  expect summarize("{header}\"Salt{end}Road\",Ana,yes") == ["line 2: {several_lines}"]
-  expect summarize("{header}Salt,Ana,\"yes{end}\"") == ["line 2: {several_lines}"]
-  expect summarize("{header},\"{end}\",") == ["line 2: {several_lines}"]
-  expect summarize("\"my{end}notes\",{header}") == ["line 1: {several_lines}"]
+  expect summarize_log("{log_header}\"Salt{end}Road\",Ana,yes") == ["line 2: {several_lines}"]
+  expect summarize_log("{log_header}Salt,Ana,\"yes{end}\"") == ["line 2: {several_lines}"]
+  expect summarize_log("{log_header},\"{end}\",") == ["line 2: {several_lines}"]
+  expect summarize_log("\"my{end}notes\",{log_header}") == ["line 1: {several_lines}"]
 }
 
 test "a damaged log is read or refused, and never panics" (position: u16, new_byte: u8?) {
-  var input = copy "{header}Salt,Ana,yes\n\"Low\",O'Neil,\nTin,,\n".bytes
+  var input = copy "{log_header}Salt,Ana,yes\n\"Low\",O'Neil,\nTin,,\n".bytes
   at = Int(position) % input.size
   if new_byte is some(byte) { input[at] = byte } else { input.truncate(at) }
-  _ = summarize(input)
+  _ = summarize_log(input)
 }
 
 table Book | spellings: [Str; 2] {
@@ -116,7 +104,7 @@ fn Mention.contradicts(self, other: Mention) -> Bool {
 }
 
 test "a log is refused where a title gets a second author, and only there" (rows: [Mention; 6]) {
-  log = "{header.trim()},author\n" + rows.map(row => row.row()).join("")
+  log = "{log_header.trim()},author\n" + rows.map(row => row.row()).join("")
   for at, row in rows {
     if rows[..at].any(earlier => row.contradicts(earlier)) {
       expect read_manuscripts(log, []) fails Problem { line, .. } and line == at + 2
@@ -135,16 +123,16 @@ test "a second author is looked for just after the title" {
     ("Lind,Home,Ana,no", "Home is by Lind here, but by Ng on an earlier row, so retitle one"),
     ("NG,Home,Ana,no", "Home already has a row for this reader"),
   )
-  expect summarize("author,{header}Ng,Home,Ana,yes\n{row}") == ["line 3: {reason}"]
+  expect summarize_log("author,{log_header}Ng,Home,Ana,yes\n{row}") == ["line 3: {reason}"]
 }
 
 test "the author's heading is matched like the others, and may not come twice" {
   (heading, separator) = (each("author", " AUTHOR\u{a0}", "\"Author\""), each(",", ";", "\t", "|"))
   expect read_manuscripts(
-    "{heading},{header}Ng,Home,,\nLind,Home,,".replace(",", separator),
+    "{heading},{log_header}Ng,Home,,\nLind,Home,,".replace(",", separator),
     [],
   ) fails Problem { line: 3, .. }
-  expect summarize("{heading},author,{header}".replace(",", separator))
+  expect summarize_log("{heading},author,{log_header}".replace(",", separator))
     == ["line 1: two columns have the same name"]
 }
 
@@ -159,12 +147,12 @@ test "a title of nothing but marks is refused, and one with anything more is kep
   }
 
   cell = title.replace("\"", "\"\"")
-  expect summarize("author,{header},Salt,Ana,yes\nNg,\"{cell}\",Dee,maybe")
+  expect summarize_log("author,{log_header},Salt,Ana,yes\nNg,\"{cell}\",Dee,maybe")
     == ["line 3: the title must be written out, and not be a ditto mark"]
 
   for more in ["?", "Salem", "1", "-", ",", "ŉ", "々"] {
     rows = ["{cell}{more}", "{more}", "{more}{cell}"].map(it => "\"{it}\",,\n")
-    expect read_manuscripts(header + rows.join(""), []).size == 3
+    expect read_manuscripts(log_header + rows.join(""), []).size == 3
   }
 }
 
