@@ -1,9 +1,9 @@
-fn chance(text: Str) -> Chance { Chance.read(text) else panic("that's a chance") }
+import ./samples { percent }
 
 test "a chance may be a percentage, a decimal or a fraction" {
-  expect chance(each("85%", "85 %", "85.0%", "0.85", "17/20")).text() == "85%"
-  expect chance(each("100%", "1", "9/9")).text() == "100%"
-  expect chance(each("0%", "0", "0/9")).text() == "0%"
+  expect percent(each("85%", "85 %", "85.0%", "0.85", "17/20")).text() == "85%"
+  expect percent(each("100%", "1", "9/9")).text() == "100%"
+  expect percent(each("0%", "0", "0/9")).text() == "0%"
 }
 
 test "a chance is from 0 to 1, so a bare 85 isn't taken for a percentage" {
@@ -11,7 +11,7 @@ test "a chance is from 0 to 1, so a bare 85 isn't taken for a percentage" {
 }
 
 test "a chance is never shown only rounded" {
-  expect chance("1/64").describe() == "1.5625%"
-  expect chance("4/6").describe() == "2/3 (about 66.67%)"
-  expect chance("4/6").opposite().describe() == "1/3 (about 33.33%)"
+  expect percent("1/64").describe() == "1.5625%"
+  expect percent("4/6").describe() == "2/3 (about 66.67%)"
+  expect percent("4/6").opposite().describe() == "1/3 (about 33.33%)"
 }

@@ -1,4 +1,4 @@
-fn number(text: Str) -> Fraction { Fraction.read(text) else panic("that's a number") }
+import ./samples { number }
 
 test "whole numbers, decimals and fractions are read exactly" {
   expect number("3").lowest_terms() == "3/1"
@@ -9,7 +9,7 @@ test "whole numbers, decimals and fractions are read exactly" {
   expect number("0.{"0".repeat(29)}1").lowest_terms() == "1/1{"0".repeat(30)}"
 }
 
-test "anything else is refused" {
+test "text that isn't a whole number, a decimal or a fraction is refused" {
   text = each("", ".", "/", "-1", "+1", "1/0", "1/", "/2", "1/2/3", "1.2.3", "1,5", "1e3", "1 1/2")
   expect Fraction.read(text) is none
 }

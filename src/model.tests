@@ -324,7 +324,7 @@ test "the printed chart is the cheapest of all plans, and its odds are right" (
 }
 
 // Generated stakes are often so low that nobody reads.
-test "the same holds when the stakes make for long routes" (people: [RoundPerson; 3]) {
+test "the chart is right when the stakes make for long routes" (people: [RoundPerson; 3]) {
   _ = check(round_agency(people, 4, 100, 70))
 }
 
@@ -354,11 +354,14 @@ fn real_agency(seed: u64, size: Size) -> Agency {
 
 type FewReaders = Int where 0 <= it <= 6
 
-test "the same holds for rates from counts, and parts of an hour" (seed: u64, size: FewReaders) {
+test "the chart is right for rates from counts, and parts of an hour" (
+  seed: u64,
+  size: FewReaders,
+) {
   _ = check(real_agency(seed, size))
 }
 
-test "the same holds for seven and eight readers, on charts of many readings" {
+test "the chart is right for seven and eight readers, with many readings" {
   set_time_limit(120s)
   expect check(real_agency(u64(each(0..3)), each(7, 8))) >= 10
 }
@@ -375,7 +378,7 @@ fn tying_kinds() -> List<Person> {
   ]
 }
 
-test "every step breaks its ties by the rules" {
+test "every step of the chart breaks its ties by the rules" {
   kinds = tying_kinds()
   people: List<Person> = [each(kinds), each(kinds), each(kinds), kinds[0]]
   _ = check(Agency { people, strong: rate(1, 2), lose: 60 * 64, advance: 60 * 64 })
@@ -561,13 +564,13 @@ test "the pile's tables are right, in any order of the log" (seed: u64, size: Fe
   _ = check_pile(real_agency(seed, size), seed)
 }
 
-test "so they are for eight readers" {
+test "the pile's tables are right for eight readers" {
   set_time_limit(120s)
   seed = u64(each(0..3))
   _ = check_pile(real_agency(seed, 8), seed)
 }
 
-test "so they are with ties, and verdicts that can't happen" (
+test "the pile's tables are right with ties, and verdicts that can't happen" (
   people: [RoundPerson; 4],
   strong: Tenths,
   seed: u64,
@@ -575,7 +578,7 @@ test "so they are with ties, and verdicts that can't happen" (
   _ = check_pile(round_agency(people, strong, 60, 60), seed)
 }
 
-test "so they are where spreading moves many manuscripts" {
+test "the pile's tables are right where spreading moves many manuscripts" {
   set_time_limit(120s)
   kinds = tying_kinds()
   var moved = 0
@@ -589,7 +592,7 @@ test "so they are where spreading moves many manuscripts" {
   expect moved >= 30
 }
 
-test "so they are where people who take different times tie" (seed: u64) {
+test "the pile's tables are right where people who take different times tie" (seed: u64) {
   // By itself, any of these readings brings the cost down to five hours.
   people: List<Person> = [
     Person { time: 180, likes_strong: rate(9, 10), likes_weak: rate(1, 10) },

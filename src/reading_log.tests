@@ -20,13 +20,13 @@ test "each manuscript comes once, where and as it was first mentioned" {
   expect summarize_log(log_header) == []
 }
 
-test "a spreadsheet's export is read as it comes" {
+test "a log that a spreadsheet exported is read as it comes" {
   text =
     "\u{feff};;\r\n Verdict;Date;READER;Manuscript\r\n\r\n yes\u{a0};3 May; Ana ;Salt\r\n;;;\r\n"
   expect summarize_log(text.replace(";", each(",", ";", "\t", "|"))) == ["Salt|liked|not_sent"]
 }
 
-test "a bad header is refused" {
+test "a log with a bad header is refused" {
   expect summarize_log(each("", "Salt,Ana,yes", "manuscript,reader", "manuscript,\"a\nb\""))
     == ["line 1: the first row must name the columns: manuscript, reader, verdict"]
   expect summarize_log("Reader,{log_header}") == ["line 1: two columns have the same name"]
@@ -51,7 +51,7 @@ test "the earliest bad row is reported, with the first of its mistakes" {
     == ["line 4: {reason}"]
 }
 
-test "a second row is refused, whatever either says" {
+test "a second row for a manuscript and a reader is refused, whatever either says" {
   (first, second) = (each("", "yes", "no"), each("", "yes", "no"))
   expect summarize_log("{log_header}Salt,Ana,{first}\nLow,Ana,no\nsalt,aNA,{second}")
     == ["line 4: Salt already has a row for this reader"]
@@ -62,7 +62,7 @@ test "ditto marks don't hide the verdicts between them" {
   expect summarize_log(text.replace("\n", each("\n", "\r\n"))) == ["line 3: {several_lines}"]
 }
 
-test "nor may a title, a heading or a blank row take several lines" {
+test "no title, verdict, heading or blank row of the log may take several lines" {
   end = each("\n", "\r\n", "\r")
   expect summarize_log("{log_header}\"Salt{end}Road\",Ana,yes") == ["line 2: {several_lines}"]
   expect summarize_log("{log_header}Salt,Ana,\"yes{end}\"") == ["line 2: {several_lines}"]
@@ -180,7 +180,7 @@ test "a book isn't rejected unread because another has its title" with scenarios
   )
 }
 
-test "once it's retitled, each book has its own row" with scenarios {
+test "once one of two books with the same title is retitled, each has its own row" with scenarios {
   log = """
     Manuscript,Reader,Verdict,Author
     Home,,,

@@ -12,7 +12,7 @@ test "each row is a reader" {
   expect summarize_list(list_header) == []
 }
 
-test "a spreadsheet's export is read as it comes" {
+test "a list that a spreadsheet exported is read as it comes" {
   text =
     "\u{feff}Likes_Weak; Name ;Notes;HOURS;likes strong\r\n30% ; Zoë  Ng;x;2;90%\r\n;;;;\r\n\r\n"
   expect summarize_list(text) == ["Zoë Ng|2|90%|30%"]
@@ -75,7 +75,7 @@ test "a reader who's listed twice is refused with the lines of both rows" {
   ) == ["line 7: BEN is listed twice, here and on line 5"]
 }
 
-test "a mistake is reported with its line" {
+test "a mistake in the list is reported with its line" {
   expect summarize_list(each("", "Ana,1,90%,10%", "name,hours,likes strong"))
     == ["line 1: the first row must name the columns: name, hours, likes strong, likes weak"]
   expect summarize_list("{list_header} ,1,90%,10%") == ["line 2: the reader has no name"]
@@ -109,7 +109,7 @@ test "two ditto marks don't hide the reader between them" {
   expect summarize_list(text) == ["line 3: a quote isn't closed until another reader's row"]
 }
 
-test "nor do stray quotes make one reader out of several" {
+test "stray quotes don't make one reader out of several" {
   expect summarize_list("{list_header}\"Ana,1,90%,30%\nBen,2,80%,10%\nCy\",1,70%,30%")
     == ["line 2: a quote isn't closed until another reader's row"]
 }
@@ -131,7 +131,7 @@ test "wherever two quotes fall, the list is refused or has every reader" {
   expect readers.map(reader => reader.name) == ["Ana", "Ben", "Cy"]
 }
 
-test "a note or a name may still take several lines" {
+test "a note or a name in the list may take several lines" {
   note = each("part\ntime", "likes:\ncrime, romance, horror, verse", "last year:\n80%, 20%")
   expect summarize_list(
     "{list_header.trim()},notes\n\"Ana\nLi\",1,90%,30%,\"{note}\"\nBen,2,80%,10%,"
@@ -142,7 +142,7 @@ test "a number may have a no-break space around it" {
   expect summarize_list("{list_header}Ana,\u{a0}1,90%\u{a0},10%") == ["Ana|1|90%|10%"]
 }
 
-test "a damaged file is read or refused, and never panics" (position: u16, new_byte: u8?) {
+test "a damaged list is read or refused, and never panics" (position: u16, new_byte: u8?) {
   var input = copy "{list_header}Ana,0.5,90%,0.3\n\"Ben\",1/3,2/3,0\n".bytes
   at = Int(position) % input.size
   if new_byte is some(byte) { input[at] = byte } else { input.truncate(at) }

@@ -54,14 +54,16 @@ test "bad quoting in a log is refused on the first line of the earliest bad row"
     and message.contains("quote")
 }
 
-test "so it is in a list, where a good row may take several lines too" (seed: u64) {
+test "bad quoting in a list is refused on its row's first line, even after a long note" (
+  seed: u64,
+) {
   list = with_bad_quoting(list_rows(), good_notes + ["\"part\ntime\""], seed)
   expect roster.read_readers(list.text) fails Problem { line, message }
     and line == list.line
     and message.contains("quote")
 }
 
-test "a stray quote is blamed on its own row, and not on a later one that's good" with scenarios {
+test "a stray quote in the log is blamed on its own row, and not on a later one" with scenarios {
   log = """
     manuscript,reader,verdict,date
     Salt Road,Ana,yes,3 May
@@ -74,7 +76,7 @@ test "a stray quote is blamed on its own row, and not on a later one that's good
   expect_refusal(two_listed, log, "pile line 3: there's text after a cell's closing quote")
 }
 
-test "so it is in the list" with scenarios {
+test "a stray quote in the list is blamed on its own row, and not on a later one" with scenarios {
   list = """
     name,hours,likes strong,likes weak,notes
     Ana,0.5,90%,30%,intern
