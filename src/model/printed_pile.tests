@@ -6,9 +6,9 @@ import ../pile
 import ../reading_log
 import ../samples { log_header }
 import ./agency {
-  Agency, Book, Choices, FewReaders, Person, RoundPerson, Tenths, all_books, described, has_bit,
-  judged, names, of_kind, rate, real_agency, round_agency, squeezed, submissions, two_places,
-  tying_kinds,
+  Agency, Book, Choice, Choices, FewReaders, Person, RoundPerson, Tenths, all_books, described,
+  has_bit, judged, names, of_kind, rate, real_agency, round_agency, squeezed, submissions,
+  two_places, tying_kinds,
 }
 
 // One row of a reading log.
@@ -39,6 +39,51 @@ fn Agency.books_like(self, rows: [LogRow]) -> List<Book> {
   books
 }
 
+// Where a manuscript stands, before any tie is dealt.
+type Standing = impossible | held(List<Size>) | free(Choice)
+
+fn yet_to_read(rows: [LogRow], present: [Size]) -> List<Size> {
+  present.filter(who => not rows.any(row => row.who == who))
+}
+
+// `rows` are those of one manuscript.
+fn Agency.standing(self, rows: [LogRow], present: [Size], edit known: Choices) -> Standing {
+  books = @books_like(rows)
+  if submissions(books) == 0 { return :impossible }
+
+  holding = present.filter(who => rows.any(row => row.who == who and row.likes is none))
+  if not holding.is_empty() { return :held(holding) }
+  :free(@best_choice(books, yet_to_read(rows, present), edit known))
+}
+
+// Adds what each person can expect to spend on one manuscript. Those in `first` are sure to read
+// it.
+fn Agency.add_minutes(
+  self,
+  rows: [LogRow],
+  present: [Size],
+  first: [Size],
+  edit known: Choices,
+  edit duties: List<Duty>,
+) {
+  books = @books_like(rows)
+  unread = yet_to_read(rows, present).filter(who => not first.has(who))
+  var minutes = List.filled(@people.size, i128(0))
+  for book in books {
+    alike = books.filter(it => first.all(who => not has_bit(it.liked_by ^ book.liked_by, who)))
+    for who in first + @asked_about(book, alike, unread, edit known) {
+      minutes[who] += book.submitted * @people[who].time
+    }
+  }
+
+  whole = Integer.from_i128(submissions(books))
+  for who, extra in minutes {
+    edit duty = duties[who]
+    duty.minutes = duty.minutes.mul(whole).add(duty.divisor.mul(Integer.from_i128(extra)))
+    duty.divisor = duty.divisor.mul(whole)
+  }
+}
+
 // The step and the chance for one manuscript's rows. It adds the readings to `duties`.
 fn Agency.route(
   self,
@@ -48,60 +93,39 @@ fn Agency.route(
   edit known: Choices,
   edit duties: List<Duty>,
 ) -> Text {
-  books = @books_like(rows)
-  (part, whole) = (submissions(of_kind(books, true)), submissions(books))
-  if whole == 0 { return "CHECK impossible verdicts" }
-
-  holding = present.filter(who => rows.any(row => row.who == who and row.likes is none))
-  first = present.filter(who => holding.has(who) or dealt_to == who)
-  unread = present.filter(who => not first.has(who) and not rows.any(row => row.who == who))
-  var minutes = List.filled(@people.size, i128(0))
-  for book in books {
-    alike = books.filter(it => first.all(who => not has_bit(it.liked_by ^ book.liked_by, who)))
-    for who in first + @asked_about(book, alike, unread, edit known) {
-      minutes[who] += book.submitted * @people[who].time
+  step = match @standing(rows, present, edit known) {
+    :impossible => return "CHECK impossible verdicts"
+    :held(holding) => {
+      for who in holding { duties[who].in_hand += 1 }
+      @add_minutes(rows, present, holding, edit known, edit duties)
+      "with {holding.map(who => names[who]).join(" and ")}"
+    }
+    :free(best) => if (dealt_to else names.find(best.first_step)) is some(next) {
+      duties[next].new += 1
+      @add_minutes(rows, present, [next], edit known, edit duties)
+      "{names[next]} reads"
+    } else {
+      best.first_step
     }
   }
 
-  for who, extra in minutes {
-    edit duty = duties[who]
-    duty.minutes =
-      duty.minutes.mul(Integer.from_i128(whole)).add(duty.divisor.mul(Integer.from_i128(extra)))
-    duty.divisor = duty.divisor.mul(Integer.from_i128(whole))
-    if holding.has(who) { duty.in_hand += 1 }
-  }
-
-  chance = described(part, whole)
-  if not holding.is_empty() {
-    return "with {holding.map(who => names[who]).join(" and ")} {chance}"
-  }
-
-  step = dealt_to.map(who => names[who]) else @best_choice(books, unread, edit known).first_step
-  next = names.find(step) else return "{step} {chance}"
-  duties[next].new += 1
-  "{step} reads {chance}"
-}
-
-fn Agency.no_duties(self) -> List<Duty> {
-  @people.map(_ => Duty { minutes: Integer.from_int(0), divisor: Integer.from_int(1) })
+  books = @books_like(rows)
+  "{step} {described(submissions(of_kind(books, true)), submissions(books))}"
 }
 
 // Who is given each title that people tie for.
 fn Agency.deal(self, log: [LogRow], present: [Size], edit known: Choices) -> Map<Text, Size> {
-  var duties = @no_duties(), ties = Map<Text, List<Size>>()
+  var counts = List.filled(@people.size, 0), ties = Map<Text, List<Size>>()
   for title in Set.of(log.map(row => row.title)).keys().sorted() {
-    rows = log.filter(row => row.title == title)
-    unread = present.filter(who => not rows.any(row => row.who == who))
-    var alone = copy duties
-    if @route(rows, present, none, edit known, edit alone).contains(" reads ") {
-      tied = @best_choice(@books_like(rows), unread, edit known).tied
-      if tied.size > 1 { ties[title] = tied }
+    match @standing(log.filter(row => row.title == title), present, edit known) {
+      :impossible => {}
+      :held(holding) => for who in holding { counts[who] += 1 }
+      :free(best) if best.tied.size > 1 => ties[title] = best.tied
+      :free(best) => if names.find(best.first_step) is some(who) { counts[who] += 1 }
     }
-
-    if not ties.has(title) { duties = alone }
   }
 
-  var counts = duties.map(duty => duty.new + duty.in_hand), dealt = Map<Text, Size>()
+  var dealt = Map<Text, Size>()
   for title, tied in ties {
     next = tied.sorted_by(who => (counts[who] * @people[who].time, counts[who], who))[0]
     dealt[title] = next
@@ -122,7 +146,7 @@ fn Agency.tables(self, log: [LogRow], present: [Size], is_spread: Bool) -> List<
   for row in log { titles.push_unique(row.title) }
 
   dealt = if is_spread { @deal(log, present, edit known) } else { Map<Text, Size>() }
-  var duties = @no_duties()
+  var duties = @people.map(_ => Duty { minutes: Integer.from_int(0), divisor: Integer.from_int(1) })
   var lines: List<Text> = ["", "Manuscript Next Chance it's strong"]
   for title in titles {
     rows = log.filter(row => row.title == title)
