@@ -2,7 +2,8 @@
 // use these helpers to do the same.
 import server/scenarios { CommandResult, run_command, write_file }
 import ./samples {
-  desk_of, interns_listed, log_header, three_listed, two_listed, two_readers, usual_options,
+  desk_of, interns_listed, list_header, log_header, three_listed, two_listed, two_readers,
+  usual_options,
 }
 
 pub fn with_tool(scene: fn()) {
@@ -52,6 +53,61 @@ test "without --strong, it assumes a half and says so" with scenarios {
   with_tool(() => {
     expect run_command("readers.csv --lose 200 --advance 20").stdout
       == "No --strong was given, so this assumes that half of submissions are strong.\n{even}"
+  })
+}
+
+test "a spreadsheet's list gives a chart with exact odds" with scenarios {
+  list = "\u{feff}Likes_Weak;Name;Notes;HOURS;likes strong\r\n50%;Idle;;0;0.5\r\n;;;;\r\n"
+    + "7/29;Ana;\"part\r\ntime\";1.5;14/19\r\n"
+  stdout = """
+    25% of submissions are strong. Losing one costs 60 h, and advancing a weak one 20 h.
+
+    Route                     Of strong books       Of weak books
+    Ana reads
+    ├─ Ana likes it: ADVANCE  14/19 (about 73.68%)  7/29 (about 24.14%)
+    └─ Ana doesn't: REJECT    5/19 (about 26.32%)   22/29 (about 75.86%)
+    All endings               100%                  100%
+
+    Chance of losing a strong book  5/19 (about 26.32%)
+    Chance of advancing a weak one  7/29 (about 24.14%)
+
+    Expected hours per manuscript  ~9.07
+      reading                       1.50
+      losing strong books          ~3.95
+      advancing weak ones          ~3.62
+
+    With no reading, rejecting all costs 15.00 h and advancing all 15.00 h.
+    Never asked: Idle
+
+    """
+  with_tool(() => {
+    expect run_command("- --strong 1/4 --lose 60 --advance 20", input: list)
+      == CommandResult { stdout }
+  })
+}
+
+test "a list with no readers gives a chart of one decision" with scenarios {
+  stdout = """
+    No --strong was given, so this assumes that half of submissions are strong.
+    50% of submissions are strong. Losing one costs 20 h, and advancing a weak one 20 h.
+
+    Route        Of strong books  Of weak books
+    ADVANCE      100%             100%
+    All endings  100%             100%
+
+    Chance of losing a strong book  0%
+    Chance of advancing a weak one  100%
+
+    Expected hours per manuscript  10.00
+      reading                       0.00
+      losing strong books           0.00
+      advancing weak ones          10.00
+
+    With no reading, rejecting all costs 10.00 h and advancing all 10.00 h.
+
+    """
+  with_tool(() => {
+    expect run_command("- --lose 20 --advance 20", input: list_header) == CommandResult { stdout }
   })
 }
 

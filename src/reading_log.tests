@@ -70,6 +70,23 @@ test "no title, verdict, heading or blank row of the log may take several lines"
   expect summarize_log("\"my{end}notes\",{log_header}") == ["line 1: {several_lines}"]
 }
 
+test "a cell of several lines is reported after its row's mistakes, and before a later row's" {
+  expect summarize_log(
+    "{log_header.trim()},notes\nSalt Road,Ana,yes,\nLow Water,Ana,maybe,\"two\nlines\"\n"
+  ) == ["line 3: a verdict must be yes or no"]
+  expect summarize_log("{log_header}Salt Road,Ana,yes\n,\"\n\",\nLow Water,Dee,no\n")
+    == ["line 3: {several_lines}"]
+  expect summarize_log(",\"\n\",\n{log_header}") == ["line 1: {several_lines}"]
+}
+
+test "a line break above the header leaves the separator to a guess, but one in it doesn't" {
+  // These rows make a comma the likeliest separator.
+  (header, rows) = ("manuscript;reader;verdict;a,b", "a,b\na,b\n")
+  expect summarize_log(";;\n\"\n\"\n{header}\n{rows}")
+    == ["line 1: the first row must name the columns: manuscript, reader, verdict"]
+  expect summarize_log(";;\n{header};\"\n\"\n{rows}") == ["line 2: {several_lines}"]
+}
+
 test "a damaged log is read or refused, and never panics" (position: u16, new_byte: u8?) {
   var input = copy "{log_header}Salt,Ana,yes\n\"Low\",O'Neil,\nTin,,\n".bytes
   at = Int(position) % input.size
@@ -126,6 +143,11 @@ test "a second author is looked for just after the title" {
   expect summarize_log("author,{log_header}Ng,Home,Ana,yes\n{row}") == ["line 3: {reason}"]
 }
 
+test "a second author's refusal spells the title as the first author's row did" {
+  expect summarize_log("author,{log_header},HOME,,\nNg,Home,,\nNG,home,,\nLind,hOME,,")
+    == ["line 5: Home is by Lind here, but by Ng on an earlier row, so retitle one"]
+}
+
 test "the author's heading is matched like the others, and may not come twice" {
   (heading, separator) = (each("author", " AUTHOR\u{a0}", "\"Author\""), each(",", ";", "\t", "|"))
   expect read_manuscripts(
@@ -162,6 +184,11 @@ test "a ditto mark doesn't become a manuscript" with scenarios {
     "{log_header}Salt Road,Ben,no\n\"\"\"\",Ana,yes\nLow Water,Ana,yes\n\"\"\"\",Ben,yes\n",
     "pile line 3: the title must be written out, and not be a ditto mark",
   )
+}
+
+test "any language's quotation mark makes a ditto title" {
+  expect summarize_log("{log_header}Salt Road,Ana,yes\n»,O'Neil,yes\n")
+    == ["line 3: the title must be written out, and not be a ditto mark"]
 }
 
 test "a book isn't rejected unread because another has its title" with scenarios {

@@ -104,6 +104,17 @@ test "bad quoting isn't reported ahead of an earlier row's mistake" {
   expect summarize_list("{earlier}\n{later}") == summarize_list(earlier)
 }
 
+test "a row's numbers are reported ahead of later bad quoting, but not of a later short row" {
+  mistyped = "{list_header}Ana,0.5,90,30%\n"
+  for bad_quoting in ["\"Ben,2,80%,10%\n", "\"Ben,2,80%,10%\nCy\",3,70%,30%\nshort\n"] {
+    expect summarize_list(mistyped + bad_quoting)
+      == ["line 2: likes strong must be from 0% to 100%, as in 85%, 0.85 or 17/20"]
+  }
+
+  expect summarize_list("{mistyped}Ben,2,80%\n")
+    == ["line 3: a row has a different number of cells than the header"]
+}
+
 test "two ditto marks don't hide the reader between them" {
   text = "{list_header.trim()},notes\nAna,1,90%,30%,part time\nBen,2,80%,10%,\"\nCy,1,99%,1%,\"\n"
   expect summarize_list(text) == ["line 3: a quote isn't closed until another reader's row"]

@@ -83,6 +83,7 @@ test "marks match if and only if they're ways of typing the same one" {
     ["--"],
     ["«"],
     ["′"],
+    ["\u{384}"],  // A Greek tonos, which comes apart just as ´ does.
     [""],
   ]
   (one, other) = (each(0..marks.size), each(0..marks.size))

@@ -109,6 +109,32 @@ test "--spread counts what's in hand and what has no tie first" with scenarios {
   expect_tables(interns_listed, "{usual_options} --spread", log, tables)
 }
 
+test "--spread deals in Unicode's order, and «Best» isn't “Best”" with scenarios {
+  log = """
+    manuscript,reader,verdict
+    Book 2,,
+    book 10,,
+    «Best»,Ana,no
+    “Best”,,
+
+    """
+  tables = """
+    10% of submissions are strong. Losing one costs 200 h, and advancing a weak one 20 h.
+
+    Manuscript  Next       Chance it's strong
+    Book 2      Ana reads  10%
+    book 10     Ben reads  10%
+    «Best»      REJECT     1.5625%
+    “Best”      Ana reads  10%
+
+    Reader  New  In hand  Hours now  Expected hours in all
+    Ana       2        0       1.00                   1.18
+    Ben       1        0       0.50                   0.86
+
+    """
+  expect_tables(interns_listed, "{usual_options} --spread", log, tables)
+}
+
 test "--spread moves nothing where nobody ties" with scenarios {
   log = """
     manuscript,reader,verdict
