@@ -1,18 +1,42 @@
 // Tidies what people type, and says which spellings are the same.
 import unicode
 
-const apostrophes: List<Char> = ['`', '\u{2bb}', '\u{2bc}', '\u{2018}', '\u{2019}']
-const double_quotes: List<Char> = ['"', '\u{201c}', '\u{201d}', '\u{201e}']
-const acute_accents: List<Char> = ['\u{b4}', '\u{1ffd}']
-const braille_blank: Char = '\u{2800}'
-const ditto_sign: Char = '\u{3003}'
+// These all match one another.
+const apostrophes: List<Char> = [
+  '\'',
+  '`',
+  '\u{b4}',    // ´ acute accent
+  '\u{2bb}',   // ʻ turned comma, as in Hawaiʻi
+  '\u{2bc}',   // ʼ apostrophe as a letter
+  '\u{1ffd}',  // the Greek form of the acute accent
+  '\u{2018}',  // ‘ left single quote
+  '\u{2019}',  // ’ right single quote
+]
 
-// Every language's quote marks, with ' and " among them, as the first and last codes of each range.
+// So do these.
+const double_quotes: List<Char> = [
+  '"',
+  '\u{201c}',  // “ left double quote
+  '\u{201d}',  // ” right double quote
+  '\u{201e}',  // „ low double quote
+]
+
+// Every language's quote marks, such as « and 「, as the first and last codes of each range. Any of
+// them may be typed for "as above", so they're all refused as a ditto. Fewer marks match one
+// another, since a wrong match would silently give two books the same verdicts.
 const quote_ranges =
   unicode.property_ranges("Quotation_Mark") else panic("Unicode has that property")
 
-// What's the same however a name or a title is typed. The breaks between words count, so "Dan A"
-// isn't "Dana".
+const ditto_sign: Char = '\u{3003}'
+const braille_blank: Char = '\u{2800}'
+const dot_above = "\u{307}"
+
+// Pasted text may have a double or a no-break space, or be wrapped, and still says the same.
+pub fn with_single_spaces(text: Str) -> Text { unicode.words(text).join(" ") }
+
+// Two spellings are the same if their identities are. An identity leaves out case, width, invisible
+// characters, and how an accent, an apostrophe, a double quote or a dash was typed. It keeps the
+// breaks between words, so "Dan A" isn't "Dana".
 pub fn identity(text: Str) -> Text {
   unicode.words(text).map(word => word_identity(word)).filter(word => not word.is_empty()).join(" ")
 }
@@ -27,46 +51,51 @@ fn word_identity(word: Str) -> Text {
   plain
 }
 
-// Leaves out case, width, invisible characters and how an accent was typed.
-fn fold(word: Str) -> Text {
-  var seen = ""
-  for char in word.chars {
-    // An accent by itself stands for an apostrophe, but NFKD would put it on a space.
-    if is_visible(char) {
-      seen.push_char(if acute_accents.has(char) { '\'' } else { char })
-    }
-  }
-
-  // Turkish pairs i with İ and ı with I, which case folding doesn't. NFKD parts letters from their
-  // accents, so that this also finds an i that has one.
-  folded = unicode.nfkd(unicode.fold_full(unicode.nfkd(seen))).replace("ı", "i")
-  unicode.graphemes(folded).map(letter => without_dot_on_i(letter)).join("")
-}
-
-fn is_visible(char: Char) -> Bool {
-  not unicode.is_default_ignorable(char)
-    and unicode.category(char) != :format
-    and char != braille_blank
-}
-
 fn with_plain_punctuation(char: Char) -> Char {
   if apostrophes.has(char) { return '\'' }
   if double_quotes.has(char) { return '"' }
   if unicode.category(char) == :dash_punctuation { '-' } else { char }
 }
 
-fn without_dot_on_i(letter: Str) -> Text {
-  if letter.starts_with("i") { letter.replace("\u{307}", "") } else { letter }
+// Folds what lies between the word's apostrophes, since folding ´ would put its accent on a space.
+fn fold(word: Str) -> Text {
+  var folded = "", letters = ""
+  for char in word.chars {
+    if apostrophes.has(char) {
+      folded.add(fold_letters(letters))
+      folded.push_char(char)
+      letters.clear()
+    } else if not is_ignored(char) {
+      letters.push_char(char)
+    }
+  }
+
+  folded + fold_letters(letters)
 }
 
-// Whether a text, given by its identity, has nothing but the marks that stand for "as above".
+// Leaves out case, width and how an accent was typed.
+fn fold_letters(letters: Str) -> Text {
+  // Turkish pairs i with İ and ı with I, which case folding doesn't. NFKD parts letters from their
+  // accents, so that this also finds an i that has one.
+  folded = unicode.nfkd(unicode.fold_full(unicode.nfkd(letters))).replace("ı", "i")
+  unicode.graphemes(folded).map(letter => without_dot_on_i(letter)).join("")
+}
+
+fn without_dot_on_i(letter: Str) -> Text {
+  if letter.starts_with("i") { letter.replace(dot_above, "") } else { letter }
+}
+
+// Whether the character can't be seen, and isn't a break between words either.
+fn is_ignored(char: Char) -> Bool {
+  unicode.is_default_ignorable(char) or unicode.category(char) == :format or char == braille_blank
+}
+
+// Whether a text, given by its identity, has marks that stand for "as above", and nothing else.
 pub fn is_ditto(key: Str) -> Bool {
-  key.char_list().all(char => char == ' ' or char == ditto_sign or is_quote_mark(char))
+  not key.is_empty()
+    and key.char_list().all(char => char == ' ' or char == ditto_sign or is_quote_mark(char))
 }
 
 fn is_quote_mark(char: Char) -> Bool {
   quote_ranges.chunks(2).any(range => range[0] <= Int(char) <= range[1])
 }
-
-// Pasted text may have a double or a no-break space, or be wrapped, and still says the same.
-pub fn with_single_spaces(text: Str) -> Text { unicode.words(text).join(" ") }

@@ -233,6 +233,11 @@ test "titles that differ by a break or an accent are different manuscripts" {
     == ["{first}|liked|not_sent", "{second}|disliked|not_sent"]
 }
 
+test "a ditto needs at least one mark" {
+  expect is_ditto(identity("\u{3003} »"))
+  expect not is_ditto(identity(each("", " ", "\u{200b}")))
+}
+
 test "a quote mark that's typed another way doesn't make a second book" with scenarios {
   log = """
     manuscript,reader,verdict
