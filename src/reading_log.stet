@@ -1,7 +1,7 @@
 // Reads the CSV file that says who has read each manuscript, and who has it in hand.
 import ./desk { Reader }
-import ./sheet { Layout, Problem, Row, problem }
-import ./spelling { identity, is_ditto, with_single_spaces }
+import ./sheet { Layout, Problem, Row, problem, read_name }
+import ./spelling { Name, identity }
 
 const columns: List<Text> = ["manuscript", "reader", "verdict"]
 
@@ -12,7 +12,7 @@ pub type Reading = not_sent | in_hand | liked | disliked
 pub data Manuscript { title: Text, readings: List<Reading> }
 
 // One row, once it's been checked. A reader is a position in the list.
-data Entry { line: Int, title: Text, reader: Size?, verdict: Verdict? }
+data Entry { line: Int, title: Name, reader: Size?, verdict: Verdict? }
 
 type Verdict = yes | no
 
@@ -20,7 +20,7 @@ type Verdict = yes | no
 type Pile = Map<Text, Manuscript>
 
 // Who wrote a manuscript, according to one row.
-data Byline { title: Text, author: Text }
+data Byline { title: Name, author: Name }
 
 // The first byline that named an author, by its title's identity.
 type Bylines = Map<Text, Byline>
@@ -62,7 +62,7 @@ pub fn read_manuscripts(contents: [u8], readers: [Reader]) -> List<Manuscript> {
 
     cells = header.pick_cells(row)
     title = read_title(row.line, cells[0])
-    check_author(edit bylines, row.line, Byline { title, author: with_single_spaces(cells[3]) })
+    check_author(edit bylines, row.line, Byline { title, author: Name(cells[3]) })
     record(edit pile, read_entry(row.line, title, cells[1], cells[2], people), readers.size)
     if line_break(row) is some(mistake) { fail mistake }
   }
@@ -85,15 +85,9 @@ fn line_break_if_blank(row: Row) -> Problem? {
   if row.is_blank() { line_break(row) } else { none }
 }
 
-fn read_title(line: Int, typed: Str) -> Text {
-  title = with_single_spaces(typed)
-  key = identity(title)
-  if key.is_empty() { fail problem(line, "the manuscript has no title") }
-  if title.char_list().any(char => char.is_unsafe_to_print()) {
-    fail problem(line, "the title has a control character in it")
-  }
-
-  if is_ditto(key) {
+fn read_title(line: Int, cell: Str) -> Name {
+  title = read_name(line, cell, "manuscript", "title")
+  if title.is_ditto() {
     fail problem(line, "the title must be written out, and not be a ditto mark")
   }
 
@@ -104,7 +98,7 @@ fn read_title(line: Int, typed: Str) -> Text {
 fn check_author(edit bylines: Bylines, line: Int, byline: Byline) {
   // Only a second author is refused.
   claim fails
-    == ((old bylines).get(identity(byline.title)) is some(first) and byline.contradicts(first))
+    == ((old bylines).get(byline.title.identity) is some(first) and byline.contradicts(first))
   proved require are_filed(bylines)
   claim are_filed(bylines)
 
@@ -114,21 +108,20 @@ fn check_author(edit bylines: Bylines, line: Int, byline: Byline) {
     if other.is_known_to(old bylines) { other.is_known_to(bylines) }
   }
 
-  author = identity(byline.author)
-  if author.is_empty() { return }
+  if byline.author.is_blank() { return }
 
-  first = bylines.get_or_insert(identity(byline.title), byline)
-  if identity(first.author) != author {
+  first = bylines.get_or_insert(byline.title.identity, byline)
+  if first.author.identity != byline.author.identity {
     fail problem(
       line,
-      "{first.title} is by {byline.author} here, but by {first.author} on an earlier row, "
-        + "so retitle one",
+      "{first.title.text} is by {byline.author.text} here, "
+        + "but by {first.author.text} on an earlier row, so retitle one",
     )
   }
 }
 
 // `people` has the identity of each listed reader.
-fn read_entry(line: Int, title: Str, name: Str, word: Str, people: [Text]) -> Entry {
+fn read_entry(line: Int, title: Name, name: Str, word: Str, people: [Text]) -> Entry {
   person = identity(name)
   reader = people.find(person)
   if reader is none and not person.is_empty() {
@@ -147,7 +140,7 @@ fn record(edit pile: Pile, entry: Entry, reader_count: Size) {
   claim is_filed(pile, reader_count)
 
   // Only a second row for a manuscript and a reader is refused.
-  spec key = identity(entry.title)
+  spec key = entry.title.identity
   claim fails == (entry.reader is some(who) and reading_in(old pile, key, who) != :not_sent)
 
   // A new manuscript goes last, and the row changes no reading but its own.
@@ -166,8 +159,8 @@ fn record(edit pile: Pile, entry: Entry, reader_count: Size) {
     }
   }
 
-  edit manuscript = pile.get_or_insert(identity(entry.title), Manuscript {
-    title: entry.title,
+  edit manuscript = pile.get_or_insert(entry.title.identity, Manuscript {
+    title: entry.title.text,
     readings: List.filled(reader_count, Reading.not_sent),
   })
 
@@ -190,22 +183,21 @@ spec fn is_filed(pile: Pile, reader_count: Int) -> Bool {
 }
 
 spec fn are_filed(bylines: Bylines) -> Bool {
-  every key, byline in bylines { key == identity(byline.title) and byline.names_an_author() }
+  every key, byline in bylines { key == byline.title.identity and byline.names_an_author() }
 }
 
-spec fn Byline.names_an_author(self) -> Bool { not identity(@author).is_empty() }
+spec fn Byline.names_an_author(self) -> Bool { not @author.identity.is_empty() }
 
 spec fn Byline.is_known_to(self, bylines: Bylines) -> Bool {
   not @names_an_author()
-    or (bylines.get(identity(@title)) is some(first)
-      and identity(first.author) == identity(@author))
+    or (bylines.get(@title.identity) is some(first) and first.author.identity == @author.identity)
 }
 
 spec fn Byline.contradicts(self, other: Byline) -> Bool {
-  identity(@title) == identity(other.title)
+  @title.identity == other.title.identity
     and @names_an_author()
     and other.names_an_author()
-    and identity(@author) != identity(other.author)
+    and @author.identity != other.author.identity
 }
 
 spec fn reading_in(pile: Pile, key: Text, reader: Int) -> Reading {

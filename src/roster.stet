@@ -4,7 +4,7 @@ import ./chance { Chance }
 import ./desk { Reader, max_readers }
 import ./fraction { Fraction }
 import ./notation { chance_in, number_in }
-import ./sheet { Layout, Problem, Row, problem, separators }
+import ./sheet { Layout, Problem, Row, problem, read_name, separators }
 import ./spelling { identity, with_single_spaces }
 
 const columns: List<Text> = ["name", "hours", "likes strong", "likes weak"]
@@ -93,14 +93,8 @@ fn read_reader(entry: Entry) -> Reader {
   claim if succeeds { is_as_typed(result, entry) }
   claim succeeds == is_valid(entry)
 
-  name = with_single_spaces(entry.name)
-  if identity(name).is_empty() { fail problem(entry.line, "the reader has no name") }
-  if name.char_list().any(char => char.is_unsafe_to_print()) {
-    fail problem(entry.line, "the name has a control character in it")
-  }
-
   Reader {
-    name,
+    name: read_name(entry.line, entry.name, "reader", "name").text,
     hours: Fraction.read(entry.hours) else fail problem(entry.line, "hours {Fraction.misfit}"),
     likes_strong: Chance.read(entry.likes_strong)
       else fail problem(entry.line, "likes strong {Chance.misfit}"),

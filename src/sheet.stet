@@ -1,7 +1,7 @@
 // Finds the rows and columns of a CSV file, as a spreadsheet exports it or a person types it.
 import csv
 import unicode
-import ./spelling { with_single_spaces }
+import ./spelling { Name, with_single_spaces }
 
 pub const separators: List<csv.Separator> = [',', ';', '\t', '|']
 
@@ -72,4 +72,16 @@ pub fn Header.pick_cells(self, row: Row) -> List<Text> {
   }
 
   @positions.map(position => if position is some(at) { unicode.trim(row.cells[at]) } else { "" })
+}
+
+// Reads a cell that has to name something. `owner` and `noun` word a refusal, as in "the manuscript
+// has no title".
+pub fn read_name(line: Int, cell: Str, owner: Str, noun: Str) -> Name {
+  name = Name(cell)
+  if name.is_blank() { fail problem(line, "the {owner} has no {noun}") }
+  if name.text.char_list().any(char => char.is_unsafe_to_print()) {
+    fail problem(line, "the {noun} has a control character in it")
+  }
+
+  name
 }

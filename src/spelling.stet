@@ -31,6 +31,26 @@ const ditto_sign: Char = '\u{3003}'
 const braille_blank: Char = '\u{2800}'
 const dot_above = "\u{307}"
 
+// A reader's name, a title or an author: as it's shown, and as it's matched.
+pub type Name { pub readonly text: Text, pub readonly identity: Text }
+  claim @identity == identity(@text)
+
+pub fn Name.new(typed: Str) -> Name {
+  claim result.text == with_single_spaces(typed)
+
+  text = with_single_spaces(typed)
+  Name { identity: identity(text), text }
+}
+
+// Whether it has nothing that can be seen.
+pub fn Name.is_blank(self) -> Bool { @identity.is_empty() }
+
+// Whether it has marks that stand for "as above", and nothing else.
+pub fn Name.is_ditto(self) -> Bool {
+  not @is_blank()
+    and @identity.char_list().all(char => char == ' ' or char == ditto_sign or is_quote_mark(char))
+}
+
 // Pasted text may have a double or a no-break space, or be wrapped, and still says the same.
 pub fn with_single_spaces(text: Str) -> Text { unicode.words(text).join(" ") }
 
@@ -88,12 +108,6 @@ fn without_dot_on_i(letter: Str) -> Text {
 // Whether the character can't be seen, and isn't a break between words either.
 fn is_ignored(char: Char) -> Bool {
   unicode.is_default_ignorable(char) or unicode.category(char) == :format or char == braille_blank
-}
-
-// Whether a text, given by its identity, has marks that stand for "as above", and nothing else.
-pub fn is_ditto(key: Str) -> Bool {
-  not key.is_empty()
-    and key.char_list().all(char => char == ' ' or char == ditto_sign or is_quote_mark(char))
 }
 
 fn is_quote_mark(char: Char) -> Bool {

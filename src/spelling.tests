@@ -234,8 +234,8 @@ test "titles that differ by a break or an accent are different manuscripts" {
 }
 
 test "a ditto needs at least one mark" {
-  expect is_ditto(identity("\u{3003} »"))
-  expect not is_ditto(identity(each("", " ", "\u{200b}")))
+  expect Name("\u{3003} »").is_ditto()
+  expect not Name(each("", " ", "\u{200b}")).is_ditto()
 }
 
 test "a quote mark that's typed another way doesn't make a second book" with scenarios {
