@@ -4,10 +4,10 @@ import ./chart { Row, hours, stakes }
 import ./desk { Desk, Reader }
 import ./exact { Ratio }
 import ./expected
+import ./manuscript { Manuscript }
 import ./notation { states_chance }
 import ./planner { Planner }
 import ./prices { Prices }
-import ./reading_log { Manuscript }
 import ./routing { Step, are_next_steps, next_steps, opinions_in, verdicts }
 import ./spread { only_ties_moved, spread_ties }
 import ./workload { Workload, workloads }

@@ -1,15 +1,10 @@
 // Reads the CSV file that says who has read each manuscript, and who has it in hand.
 import ./desk { Reader }
+import ./manuscript { Manuscript, Reading }
 import ./sheet { Layout, Problem, Row, problem, read_name }
 import ./spelling { Name, identity }
 
 const columns: List<Text> = ["manuscript", "reader", "verdict"]
-
-// How far one reader has got with one manuscript.
-pub type Reading = not_sent | in_hand | liked | disliked
-
-// It has a reading for each reader, in the list's order.
-pub data Manuscript { title: Text, readings: List<Reading> }
 
 // One row, once it's been checked. A reader is a position in the list.
 data Entry { line: Int, title: Name, reader: Size?, verdict: Verdict? }

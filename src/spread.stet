@@ -1,9 +1,9 @@
 // Shares out the new readings for which readers tie.
 import ./desk { Reader }
 import ./exact { over }
+import ./manuscript { Manuscript }
 import ./planner { Planner, could_read_next }
 import ./prices { Prices }
-import ./reading_log { Manuscript }
 import ./routing { Step, opinions_in, verdicts }
 import ./spelling { identity }
 

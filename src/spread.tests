@@ -2,6 +2,7 @@ import server/scenarios
 import ./desk { Desk }
 import ./main { expect_tables }
 import ./prices { Prices }
+import ./reading_log
 import ./samples { desk_of, interns_listed, two_listed, usual_options }
 
 // The steps for these rows of a log, in order of first mention.

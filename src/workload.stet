@@ -1,8 +1,8 @@
 // How much of the pile each reader has now, and can expect to read in all.
 import big { Integer }
 import ./fraction { Fraction }
+import ./manuscript { Manuscript, Reading }
 import ./planner { Planner }
-import ./reading_log { Manuscript, Reading }
 import ./routing { Step, next_step, verdicts }
 import ./total { Total }
 
