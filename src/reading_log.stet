@@ -1,4 +1,5 @@
 // Reads the CSV file that says who has read each manuscript, and who has it in hand.
+import ./catalog { Byline, Catalog }
 import ./desk { Reader }
 import ./manuscript { Manuscript, Reading }
 import ./sheet { Layout, Problem, Row, problem, read_name }
@@ -6,19 +7,8 @@ import ./spelling { Name, identity }
 
 const columns: List<Text> = ["manuscript", "reader", "verdict"]
 
-// One row, once it's been checked. A reader is a position in the list.
-data Entry { line: Int, title: Name, reader: Size?, verdict: Verdict? }
-
-type Verdict = yes | no
-
-// The manuscripts by their titles' identities, in order of first mention.
-type Pile = Map<Text, Manuscript>
-
-// Who wrote a manuscript, according to one row.
-data Byline { title: Name, author: Name }
-
-// The first byline that named an author, by its title's identity.
-type Bylines = Map<Text, Byline>
+// What a row says of its reader, who is a position in the list.
+data Entry { reader: Size, reading: Reading }
 
 pub fn read_manuscripts(contents: [u8], readers: [Reader]) -> List<Manuscript> {
   // No manuscript comes twice.
@@ -29,15 +19,15 @@ pub fn read_manuscripts(contents: [u8], readers: [Reader]) -> List<Manuscript> {
   }
 
   // Rows that name different authors are never taken for one manuscript.
-  claim before record(_, entry, _) {
-    last check_author(_, line, byline) returned _
-      and line == entry.line
-      and byline.title == entry.title
+  claim before Catalog.record(_, line, title, _, _) {
+    last Catalog.add(_, added_line, byline) returned _
+      and added_line == line
+      and byline.title == title
   }
 
   claim if succeeds {
-    every check_author(_, _, one) returned _ {
-      every check_author(_, _, other) returned _ { not one.contradicts(other) }
+    every Catalog.add(_, _, one) returned _ {
+      every Catalog.add(_, _, other) returned _ { not one.contradicts(other) }
     }
   }
 
@@ -51,18 +41,21 @@ pub fn read_manuscripts(contents: [u8], readers: [Reader]) -> List<Manuscript> {
   if line_break(header.row) is some(mistake) { fail mistake }
 
   people = readers.map(reader => identity(reader.name))
-  var pile = Pile(), bylines = Bylines()
+  var catalog = Catalog(readers.size)
   while layout.next_row(edit input) is some(row) {
-    invariant every check_author(_, _, byline) returned _ { byline.is_known_to(bylines) }
+    invariant every Catalog.add(_, _, byline) returned _ { catalog.knows(byline) }
 
     cells = header.pick_cells(row)
     title = read_title(row.line, cells[0])
-    check_author(edit bylines, row.line, Byline { title, author: Name(cells[3]) })
-    record(edit pile, read_entry(row.line, title, cells[1], cells[2], people), readers.size)
+    catalog.add(row.line, Byline { title, author: Name(cells[3]) })
+    if read_entry(row.line, cells[1], cells[2], people) is some(entry) {
+      catalog.record(row.line, title, entry.reader, entry.reading)
+    }
+
     if line_break(row) is some(mistake) { fail mistake }
   }
 
-  pile.values()
+  catalog.manuscripts()
 }
 
 fn first_bad_line(contents: [u8]) -> Int {
@@ -89,117 +82,30 @@ fn read_title(line: Int, cell: Str) -> Name {
   title
 }
 
-// Two books with one title would share their verdicts, so one could be rejected unread.
-fn check_author(edit bylines: Bylines, line: Int, byline: Byline) {
-  // Only a second author is refused.
-  claim fails
-    == ((old bylines).get(byline.title.identity) is some(first) and byline.contradicts(first))
-  proved require are_filed(bylines)
-  claim are_filed(bylines)
-
-  // Its author is known from now on, and none is forgotten.
-  claim if succeeds { byline.is_known_to(bylines) }
-  claim every other: Byline {
-    if other.is_known_to(old bylines) { other.is_known_to(bylines) }
-  }
-
-  if byline.author.is_blank() { return }
-
-  first = bylines.get_or_insert(byline.title.identity, byline)
-  if first.author.identity != byline.author.identity {
-    fail problem(
-      line,
-      "{first.title.text} is by {byline.author.text} here, "
-        + "but by {first.author.text} on an earlier row, so retitle one",
-    )
-  }
-}
-
-// `people` has the identity of each listed reader.
-fn read_entry(line: Int, title: Name, name: Str, word: Str, people: [Text]) -> Entry {
+// It's none for a row that only lists its manuscript. `people` has each listed reader's identity.
+fn read_entry(line: Int, name: Str, verdict: Str, people: [Text]) -> Entry? {
   person = identity(name)
   reader = people.find(person)
   if reader is none and not person.is_empty() {
     fail problem(line, "\"{name}\" isn't in the list of readers")
   }
 
-  verdict = Verdict.from_name(word.lower_ascii())
-  if verdict is none and not word.is_empty() { fail problem(line, "a verdict must be yes or no") }
-  if verdict is not none and reader is none { fail problem(line, "the verdict has no reader") }
+  reading =
+    reading_for(verdict.lower_ascii()) else fail problem(line, "a verdict must be yes or no")
+  if reader is none and reading != :in_hand { fail problem(line, "the verdict has no reader") }
 
-  Entry { line, title, reader, verdict }
+  Entry { reader: try reader, reading }
 }
 
-fn record(edit pile: Pile, entry: Entry, reader_count: Size) {
-  proved require is_filed(pile, reader_count)
-  claim is_filed(pile, reader_count)
+fn reading_for(verdict: Str) -> Reading? {
+  claim (result == :in_hand) == (verdict == "")
+  claim (result == :liked) == (verdict == "yes")
+  claim (result == :disliked) == (verdict == "no")
 
-  // Only a second row for a manuscript and a reader is refused.
-  spec key = entry.title.identity
-  claim fails == (entry.reader is some(who) and reading_in(old pile, key, who) != :not_sent)
-
-  // A new manuscript goes last, and the row changes no reading but its own.
-  claim pile.keys()
-    == if (old pile).has(key) { (old pile).keys() } else { (old pile).keys() + [key] }
-  claim if succeeds {
-    every title: Text {
-      every who in 0..reader_count {
-        reading_in(pile, title, who)
-          == if title == key and entry.reader == who {
-            logged(entry)
-          } else {
-            reading_in(old pile, title, who)
-          }
-      }
-    }
+  match verdict {
+    "" => :in_hand
+    "yes" => :liked
+    "no" => :disliked
+    else => none
   }
-
-  edit manuscript = pile.get_or_insert(entry.title.identity, Manuscript {
-    title: entry.title.text,
-    readings: List.filled(reader_count, Reading.not_sent),
-  })
-
-  reader = entry.reader else return
-  if manuscript.readings[reader] != :not_sent {
-    fail problem(entry.line, "{manuscript.title} already has a row for this reader")
-  }
-
-  manuscript.readings[reader] = match entry.verdict {
-    none => :in_hand
-    some(:yes) => :liked
-    some(:no) => :disliked
-  }
-}
-
-spec fn is_filed(pile: Pile, reader_count: Int) -> Bool {
-  every key, manuscript in pile {
-    key == identity(manuscript.title) and manuscript.readings.size == reader_count
-  }
-}
-
-spec fn are_filed(bylines: Bylines) -> Bool {
-  every key, byline in bylines { key == byline.title.identity and byline.names_an_author() }
-}
-
-spec fn Byline.names_an_author(self) -> Bool { not @author.identity.is_empty() }
-
-spec fn Byline.is_known_to(self, bylines: Bylines) -> Bool {
-  not @names_an_author()
-    or (bylines.get(@title.identity) is some(first) and first.author.identity == @author.identity)
-}
-
-spec fn Byline.contradicts(self, other: Byline) -> Bool {
-  @title.identity == other.title.identity
-    and @names_an_author()
-    and other.names_an_author()
-    and @author.identity != other.author.identity
-}
-
-spec fn reading_in(pile: Pile, key: Text, reader: Int) -> Reading {
-  manuscript = pile.get(key) else return :not_sent
-  manuscript.readings.get(reader) else :not_sent
-}
-
-spec fn logged(entry: Entry) -> Reading {
-  if entry.verdict is none { :in_hand } else if entry.verdict == :yes { :liked } else { :disliked }
 }
