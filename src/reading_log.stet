@@ -1,15 +1,18 @@
 // Reads the CSV file that says who has read each manuscript, and who has it in hand.
+import csv
 import ./catalog { Byline, Catalog }
 import ./desk { Reader }
 import ./manuscript { Manuscript, Reading }
-import ./sheet { Layout, Problem, Row, problem, read_name }
+import ./sheet { Header, Row, problem, read_name }
 import ./spelling { Name, identity }
 
 const columns: List<Text> = ["manuscript", "reader", "verdict"]
+const optional_columns: List<Text> = ["author"]
 
 // What a row says of its reader, who is a position in the list.
 data Entry { reader: Size, reading: Reading }
 
+// The log is refused at the first check that fails, in the order that they're written here.
 pub fn read_manuscripts(contents: [u8], readers: [Reader]) -> List<Manuscript> {
   // No manuscript comes twice.
   claim if succeeds {
@@ -32,27 +35,26 @@ pub fn read_manuscripts(contents: [u8], readers: [Reader]) -> List<Manuscript> {
   }
 
   text = contents.utf8() else fail problem(first_bad_line(contents), "the log isn't UTF-8 text")
-
-  // A cell of several lines is the last of a row's mistakes to be reported, so only the rows that
-  // would be skipped are screened for one.
-  layout = Layout { columns, optional_columns: ["author"], screen: line_break_if_blank }
-  var input = layout.open(text)
-  header = layout.read_header(edit input)
-  if line_break(header.row) is some(mistake) { fail mistake }
+  var input = sheet.open(text, find_header)
+  header = find_header(edit input)
+  check_line_breaks(header.row)
 
   people = readers.map(reader => identity(reader.name))
   var catalog = Catalog(readers.size)
-  while layout.next_row(edit input) is some(row) {
+  while sheet.next_row(edit input) is some(row) {
     invariant every Catalog.add(_, _, byline) returned _ { catalog.knows(byline) }
 
-    cells = header.pick_cells(row)
-    title = read_title(row.line, cells[0])
-    catalog.add(row.line, Byline { title, author: Name(cells[3]) })
-    if read_entry(row.line, cells[1], cells[2], people) is some(entry) {
-      catalog.record(row.line, title, entry.reader, entry.reading)
+    if not row.is_blank() {
+      header.check_width(row)
+      title = read_title(row.line, header.cell(row, "manuscript"))
+      catalog.add(row.line, Byline { title, author: Name(header.cell(row, "author")) })
+      entry = read_entry(row.line, header.cell(row, "reader"), header.cell(row, "verdict"), people)
+      if entry is some(Entry { reader, reading }) {
+        catalog.record(row.line, title, reader, reading)
+      }
     }
 
-    if line_break(row) is some(mistake) { fail mistake }
+    check_line_breaks(row)
   }
 
   catalog.manuscripts()
@@ -63,14 +65,26 @@ fn first_bad_line(contents: [u8]) -> Int {
   1 + (lines.find_where(line => line.utf8() is none) else panic("some line isn't UTF-8"))
 }
 
-// Two stray quotes, such as ditto marks, make one valid cell of all the verdicts between them.
-fn line_break(row: Row) -> Problem? {
-  if not row.cells.any(cell => cell.has('\n') or cell.has('\r')) { return none }
-  problem(row.line, "a cell runs over several lines, so a stray quote may be hiding verdicts")
+// The blank rows above the header are checked like those below it.
+fn find_header(edit input: csv.Reader) -> Header {
+  loop {
+    first = sheet.next_row(edit input)
+    if first is some(row) and row.is_blank() {
+      check_line_breaks(row)
+    } else {
+      return Header(first, columns, optional_columns)
+    }
+  }
 }
 
-fn line_break_if_blank(row: Row) -> Problem? {
-  if row.is_blank() { line_break(row) } else { none }
+// Two stray quotes, such as ditto marks, make one valid cell of all the verdicts between them.
+fn check_line_breaks(row: Row) {
+  if row.cells.any(cell => cell.has('\n') or cell.has('\r')) {
+    fail problem(
+      row.line,
+      "a cell runs over several lines, so a stray quote may be hiding verdicts",
+    )
+  }
 }
 
 fn read_title(line: Int, cell: Str) -> Name {

@@ -2,6 +2,7 @@ import random
 import server/scenarios
 import ./main { expect_refusal }
 import ./samples { desk_of, log_header, two_listed }
+import ./sheet { Problem }
 
 const several_lines = "a cell runs over several lines, so a stray quote may be hiding verdicts"
 const ditto_marks = "\"“”„\u{201f}«»‹›「」\u{ff02}\u{ff62}'`´ʻʼ‘’‚\u{ff07}\u{ff40}\u{3003}"

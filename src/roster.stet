@@ -1,10 +1,11 @@
 // Reads the CSV file that lists the readers.
+import csv
 import unicode
 import ./chance { Chance }
 import ./desk { Reader, max_readers }
 import ./fraction { Fraction }
 import ./notation { chance_in, number_in }
-import ./sheet { Layout, Problem, Row, problem, read_name, separators }
+import ./sheet { Header, Problem, Row, problem, read_name, separators }
 import ./spelling { identity, with_single_spaces }
 
 const columns: List<Text> = ["name", "hours", "likes strong", "likes weak"]
@@ -13,47 +14,59 @@ const cell_ends = ascii_set_where(byte => byte == '\n' or separators.any(it => i
 // One reader, as typed.
 data Entry { line: Int, name: Text, hours: Text, likes_strong: Text, likes_weak: Text }
 
+// The rows under the header that aren't blank, as far as any that's badly quoted.
+data Found { header: Header, rows: List<Row>, bad_quoting: Problem? }
+
+// The list is refused at the first check that fails, in the order that they're written here.
 pub fn read_readers(text: Str) -> List<Reader> {
   // The 8 in these claims is SPEC.md's, so that they hold `max_readers` to it.
   claim if succeeds { result.size <= 8 and are_different_people(result) }
   claim if succeeds {
-    read_entries(text) returns entries and are_as_typed(result, entries)
+    find_rows(text) returns found
+      and entries_in(found) returns entries
+      and are_as_typed(result, entries)
   }
 
   // Once its rows are found, a list is refused if and only if there's a mistake in it.
-  claim if read_entries(text) returns entries { succeeds == is_valid_list(entries) }
-
-  readers_in(read_entries(text))
-}
-
-fn read_entries(text: Str) -> List<Entry> {
-  layout = Layout { columns, screen: stray_quotes }
-  var input = layout.open(text)
-  header = layout.read_header(edit input)
-  var entries = List<Entry>()
-  loop {
-    next = layout.next_row(edit input) catch bad_quoting {
-      _ = readers_in(entries)  // An earlier row's mistake is reported first.
-      fail bad_quoting
-    }
-
-    row = next else break
-    cells = header.pick_cells(row)
-    entries.push(Entry {
-      line: row.line,
-      name: cells[0],
-      hours: cells[1],
-      likes_strong: cells[2],
-      likes_weak: cells[3],
-    })
+  claim if find_rows(text) returns found and entries_in(found) returns entries {
+    succeeds == (is_valid_list(entries) and found.bad_quoting is none)
   }
 
-  entries
+  found = find_rows(text)        // This checks the header,
+  entries = entries_in(found)    // this every row's width,
+  readers = readers_in(entries)  // and this each reader in turn.
+  if found.bad_quoting is some(mistake) { fail mistake }
+  readers
 }
 
-fn stray_quotes(row: Row) -> Problem? {
-  if not row.cells.any(cell => hides_a_reader(cell)) { return none }
-  problem(row.line, "a quote isn't closed until another reader's row")
+fn find_rows(text: Str) -> Found {
+  var input = sheet.open(text, find_header)
+  header = find_header(edit input)
+  var rows = List<Row>()
+  loop {
+    next = next_filled_row(edit input) catch bad_quoting {
+      return Found { header, rows, bad_quoting }
+    }
+
+    row = next else return Found { header, rows, bad_quoting: none }
+    rows.push(row)
+  }
+}
+
+fn find_header(edit input: csv.Reader) -> Header {
+  Header(next_filled_row(edit input), columns, [])
+}
+
+// Skips blank rows, and fails only for bad quoting.
+fn next_filled_row(edit input: csv.Reader) -> Row? {
+  loop {
+    row = try sheet.next_row(edit input)
+    if row.cells.any(cell => hides_a_reader(cell)) {
+      fail problem(row.line, "a quote isn't closed until another reader's row")
+    }
+
+    if not row.is_blank() { return row }
+  }
 }
 
 // Two stray quotes, such as ditto marks, make one valid cell of all the rows between them. A note
@@ -63,6 +76,23 @@ fn hides_a_reader(cell: Str) -> Bool {
   pieces = cell.split_in(cell_ends).list()
   pieces.size > columns.size
     and pieces.count(piece => Chance.read(unicode.trim(piece)) is not none) >= 2
+}
+
+fn entries_in(found: Found) -> List<Entry> {
+  header = found.header
+  var entries = List<Entry>()
+  for row in found.rows {
+    header.check_width(row)
+    entries.push(Entry {
+      line: row.line,
+      name: header.cell(row, "name"),
+      hours: header.cell(row, "hours"),
+      likes_strong: header.cell(row, "likes strong"),
+      likes_weak: header.cell(row, "likes weak"),
+    })
+  }
+
+  entries
 }
 
 fn readers_in(entries: [Entry]) -> List<Reader> {
