@@ -94,8 +94,7 @@ fn main() -> u8 {
     return complain(2, "{e}")
   }
 
-  text = contents.utf8() else return complain(1, "the list of readers isn't UTF-8 text")
-  listed = roster.read_readers(text) catch e { return complain(1, "line {e.line}: {e.message}") }
+  listed = roster.read_readers(contents) catch e { return complain(1, e.describe()) }
   readers = away.mark(listed, options.away) catch e {
     return complain(2, "--away: \"{e.name}\" isn't in the list of readers")
   }
@@ -110,7 +109,7 @@ fn main() -> u8 {
   report = if options.pile is some(file) {
     log = io.reader_or_stdin(file.path()).read_all() catch e { return complain(2, "{e}") }
     manuscripts = reading_log.read_manuscripts(log, desk.readers) catch e {
-      return complain(1, "pile line {e.line}: {e.message}")
+      return complain(1, "pile {e.describe()}")
     }
 
     pile.report(desk, manuscripts, options.spread)

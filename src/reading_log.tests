@@ -10,7 +10,7 @@ const ditto_marks = "\"“”„\u{201f}«»‹›「」\u{ff02}\u{ff62}'`´ʻʼ
 // Each manuscript on one line, with Ana's and O'Neil's readings, or else the refusal.
 pub fn summarize_log(text: [u8]) -> List<Text> {
   readers = desk_of(["Ana 1 90% 30%", "O'Neil 2 80% 10%"], "50%", "1", "1").readers
-  manuscripts = read_manuscripts(text, readers) catch e { return ["line {e.line}: {e.message}"] }
+  manuscripts = read_manuscripts(text, readers) catch e { return [e.describe()] }
   manuscripts.map(it => "{it.title}|{it.readings[0].name}|{it.readings[1].name}")
 }
 

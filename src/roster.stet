@@ -18,20 +18,25 @@ data Entry { line: Int, name: Text, hours: Text, likes_strong: Text, likes_weak:
 data Found { header: Header, rows: List<Row>, bad_quoting: Problem? }
 
 // The list is refused at the first check that fails, in the order that they're written here.
-pub fn read_readers(text: Str) -> List<Reader> {
+pub fn read_readers(contents: [u8]) -> List<Reader> {
   // The 8 in these claims is SPEC.md's, so that they hold `max_readers` to it.
   claim if succeeds { result.size <= 8 and are_different_people(result) }
   claim if succeeds {
-    find_rows(text) returns found
+    contents.utf8() is some(typed)
+      and find_rows(typed) returns found
       and entries_in(found) returns entries
       and are_as_typed(result, entries)
   }
 
   // Once its rows are found, a list is refused if and only if there's a mistake in it.
-  claim if find_rows(text) returns found and entries_in(found) returns entries {
+  claim if contents.utf8() is some(typed)
+      and find_rows(typed) returns found
+      and entries_in(found) returns entries {
     succeeds == (is_valid_list(entries) and found.bad_quoting is none)
   }
 
+  text = contents.utf8()
+    else fail Problem { line: none, message: "the list of readers isn't UTF-8 text" }
   found = find_rows(text)        // This checks the header,
   entries = entries_in(found)    // this every row's width,
   readers = readers_in(entries)  // and this each reader in turn.

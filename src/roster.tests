@@ -1,8 +1,8 @@
 import ./samples { list_header }
 
 // Each reader on one line, or else the refusal.
-pub fn summarize_list(text: Str) -> List<Text> {
-  readers = read_readers(text) catch e { return ["line {e.line}: {e.message}"] }
+pub fn summarize_list(text: [u8]) -> List<Text> {
+  readers = read_readers(text) catch e { return [e.describe()] }
   readers.map(it => "{it.name}|{it.hours}|{it.likes_strong}|{it.likes_weak}")
 }
 
@@ -157,5 +157,6 @@ test "a damaged list is read or refused, and never panics" (position: u16, new_b
   var input = copy "{list_header}Ana,0.5,90%,0.3\n\"Ben\",1/3,2/3,0\n".bytes
   at = Int(position) % input.size
   if new_byte is some(byte) { input[at] = byte } else { input.truncate(at) }
+  _ = summarize_list(input)
   _ = summarize_list(input.utf8_lossy())
 }

@@ -6,9 +6,14 @@ import ./spelling { Name, with_single_spaces }
 
 pub const separators: List<csv.Separator> = [',', ';', '\t', '|']
 
-pub data Problem { line: Int, message: Text }
+// Why a file is refused, and where, unless the whole of it is to blame.
+pub data Problem { line: Int?, message: Text }
 
 pub fn problem(line: Int, take message: Text) -> Problem { Problem { line, message } }
+
+pub fn Problem.describe(self) -> Text {
+  if @line is some(line) { "line {line}: {@message}" } else { @message }
+}
 
 pub data Row { line: Int, cells: List<Text> }
 
