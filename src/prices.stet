@@ -1,8 +1,9 @@
 // Expected costs as whole numbers, so that they add and compare exactly.
 //
-// Picture a pile of equally likely books, in which every kind and set of opinions turns up exactly
-// as often as it should. Time is counted in ticks, which divide all of the desk's hours evenly. A
-// cost is the ticks that are spent on the whole pile.
+// Picture a stock of equally likely books, in which every kind and set of opinions turns up exactly
+// as often as it should. It's only imagined, and has nothing to do with the agency's manuscripts.
+// Time is counted in ticks, which divide all of the desk's hours evenly. A cost is the ticks that
+// are spent on the whole stock.
 part proofs/prices
 
 import big { Integer }
@@ -19,7 +20,7 @@ pub type Prices {
   reading_ticks: List<Integer>,
   lose_ticks: Integer,
   advance_ticks: Integer,
-  strong_copies: Integer,  // how many books in the pile each way of reading a strong one stands for
+  strong_copies: Integer,  // how many stock books each way of reading a strong one stands for
   weak_copies: Integer,
 }
   // The ticks are exactly the desk's hours.
@@ -29,7 +30,7 @@ pub type Prices {
   }
   claim is_same_number(@lose_ticks, @ticks_per_hour, @desk.lose_hours)
   claim is_same_number(@advance_ticks, @ticks_per_hour, @desk.advance_hours)
-  // The pile has exactly the desk's share of strong books.
+  // The stock has exactly the desk's share of strong books.
   claim @strong_copies.value() >= 0, @weak_copies.value() >= 0
   claim has_share(
     @strong_copies.value() * ways(@desk.readers, :strong, @desk.no_opinions()),
@@ -134,7 +135,7 @@ spec fn Prices.copies(self, kind: Kind) -> Int {
   if kind == :strong { @strong_copies.value() } else { @weak_copies.value() }
 }
 
-spec fn Prices.pile(self) -> Int {
+spec fn Prices.stock_size(self) -> Int {
   @books(:strong, @desk.no_opinions()) + @books(:weak, @desk.no_opinions())
 }
 
@@ -142,7 +143,7 @@ spec fn Prices.pile(self) -> Int {
 pub spec fn Prices.one_hour_each(self) -> Int {
   claim result > 0
 
-  @pile() * @ticks_per_hour.value()
+  @stock_size() * @ticks_per_hour.value()
 }
 
 pub spec fn Prices.in_hours(self, cost: Int) -> Ratio { over(cost, @one_hour_each()) }
@@ -179,12 +180,12 @@ pub fn Prices.price_reading(self, plan: Plan, opinions: [Opinion]) -> Integer {
     .add(@price_reading(if_disliked.value, with_opinion(opinions, reader, :disliked)))
 }
 
-// A cost for the whole pile, as hours for each manuscript.
+// A cost for the whole stock, as hours for each manuscript.
 pub fn Prices.hours_each(self, cost: Integer) -> Fraction {
   proved require cost.value() >= 0
   claim result.value() == @in_hours(cost.value())
 
-  books = @count_all_books(@desk.no_opinions())
+  books = @count_in_stock(@desk.no_opinions())
   proof sign_follows_value(cost)
   Fraction { numerator: cost, denominator: books.mul(@ticks_per_hour) }
 }
@@ -198,13 +199,13 @@ pub fn Prices.chance_strong(self, opinions: [Opinion]) -> Chance? {
   }
 
   proof books_follow_bayes(self, opinions)
-  books = @count_all_books(opinions)
+  books = @count_in_stock(opinions)
   if books.is_zero() { return none }
   Chance { fraction: Fraction { numerator: @count_books(:strong, opinions), denominator: books } }
 }
 
-// The books of either kind that have these opinions.
-pub fn Prices.count_all_books(self, opinions: [Opinion]) -> Integer {
+// The stock's books of either kind that have these opinions.
+pub fn Prices.count_in_stock(self, opinions: [Opinion]) -> Integer {
   require opinions.size == @desk.readers.size
 
   @count_books(:strong, opinions).add(@count_books(:weak, opinions))

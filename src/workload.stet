@@ -9,7 +9,7 @@ import ./total { Total }
 // These all count manuscripts, and `expected` includes the other two.
 pub data Workload { new: Size = 0, in_hand: Size = 0, expected: Total = Total.new() }
 
-// The answers of `count_readings` so far. Eight readers allow 4^8 = 65,536.
+// The answers of `stock_readings` so far. Eight readers allow 4^8 = 65,536.
 type Counted = Map<List<Reading>, List<Integer>>
 
 // One for each reader, in the list's order.
@@ -32,8 +32,9 @@ pub fn workloads(
       }
     }
 
-    books = planner.prices.count_all_books(verdicts(readings))
-    for reader, count in count_readings(edit planner, readings, edit counted) {
+    // A reader's chance of reading this manuscript is their share of the stock books like it.
+    books = planner.prices.count_in_stock(verdicts(readings))
+    for reader, count in stock_readings(edit planner, readings, edit counted) {
       loads[reader].expected.add(Fraction { numerator: count, denominator: copy books })
     }
   }
@@ -41,8 +42,9 @@ pub fn workloads(
   loads
 }
 
-// Of the equally likely books that have got this far, how many each reader has yet to read.
-fn count_readings(
+// Of the books in the imagined stock (src/prices.stet) that have got this far, how many each reader
+// has yet to read.
+fn stock_readings(
   edit planner: Planner,
   readings: [Reading],
   edit counted: Counted,
@@ -56,10 +58,10 @@ fn count_readings(
   }
 
   var counts = List.filled(readings.size, Integer.from_int(0)), later = copy readings
-  counts[reader] = planner.prices.count_all_books(verdicts(readings))
+  counts[reader] = planner.prices.count_in_stock(verdicts(readings))
   for verdict in [Reading.liked, Reading.disliked] {
     later[reader] = verdict
-    for other, count in count_readings(edit planner, later, edit counted) {
+    for other, count in stock_readings(edit planner, later, edit counted) {
       counts[other] = counts[other].add(count)
     }
   }

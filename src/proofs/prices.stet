@@ -1,23 +1,29 @@
-// Why ticks that are spent on the pile come to the desk's expected hours.
+// Why ticks that are spent on the stock come to the desk's expected hours.
 part of prices
 
 proof fn books_are_share(prices: Prices, kind: Kind, count: Int) {
-  claim over(prices.copies(kind) * count, prices.pile()).is_exactly(
+  claim over(prices.copies(kind) * count, prices.stock_size()).is_exactly(
     expected.share(prices.desk, kind).times(expected.as_chance(prices.desk, kind, count))
   )
 
   all = ways(prices.desk.readers, kind, prices.desk.no_opinions())
   unread_has_ways(prices.desk.readers, kind, prices.desk.no_opinions())
-  part_of_share(prices.copies(kind), count, all, prices.pile(), expected.share(prices.desk, kind))
+  part_of_share(
+    prices.copies(kind),
+    count,
+    all,
+    prices.stock_size(),
+    expected.share(prices.desk, kind),
+  )
 }
 
-proof fn part_of_share(copies: Int, count: Int, all: Int, pile: Int, share: Ratio) {
-  require all > 0, over(copies * all, pile).is_exactly(share)
-  claim over(copies * count, pile).is_exactly(share.times(over(count, all)))
+proof fn part_of_share(copies: Int, count: Int, all: Int, stock: Int, share: Ratio) {
+  require all > 0, over(copies * all, stock).is_exactly(share)
+  claim over(copies * count, stock).is_exactly(share.times(over(count, all)))
 }
 
 proof fn books_are_chances(prices: Prices, opinions: [Opinion]) {
-  claim over(prices.books(:strong, opinions) + prices.books(:weak, opinions), prices.pile())
+  claim over(prices.books(:strong, opinions) + prices.books(:weak, opinions), prices.stock_size())
     .is_exactly(expected.chance_to_reach(prices.desk, opinions))
 
   desk = prices.desk
@@ -27,7 +33,7 @@ proof fn books_are_chances(prices: Prices, opinions: [Opinion]) {
   exact.counts_add(
     prices.books(:strong, opinions),
     prices.books(:weak, opinions),
-    prices.pile(),
+    prices.stock_size(),
     expected.share(desk, :strong).times(expected.as_chance(desk, :strong, strong)),
     expected.share(desk, :weak).times(expected.as_chance(desk, :weak, weak)),
   )
@@ -48,20 +54,20 @@ proof fn books_follow_bayes(prices: Prices, opinions: [Opinion]) {
   exact.counts_divide(
     strong,
     books,
-    prices.pile(),
+    prices.stock_size(),
     expected.share(desk, :strong).times(expected.as_chance(desk, :strong, strong_ways)),
     expected.chance_to_reach(desk, opinions),
   )
 }
 
-// Spending ticks on some of the pile is spending those hours on that share of submissions.
+// Spending ticks on some of the stock is spending those hours on that share of submissions.
 proof fn spending(prices: Prices, books: Int, share: Ratio, ticks: Integer, hours: Fraction) {
-  require over(books, prices.pile()).is_exactly(share)
+  require over(books, prices.stock_size()).is_exactly(share)
   require is_same_number(ticks, prices.ticks_per_hour, hours)
   claim prices.in_hours(books * ticks.value()).is_exactly(share.times(hours.value()))
 
   time = over(ticks.value(), prices.ticks_per_hour.value())
-  exact.products_agree(over(books, prices.pile()), share, time, hours.value())
+  exact.products_agree(over(books, prices.stock_size()), share, time, hours.value())
 }
 
 proof fn time_is_hours(prices: Prices, reader: Size, opinions: [Opinion]) {
@@ -114,7 +120,7 @@ proof fn three_parts_add(prices: Prices, x: Int, y: Int, z: Int, a: Ratio, b: Ra
   exact.counts_add(x + y, z, prices.one_hour_each(), a.plus(b), c)
 }
 
-// The books of one kind in the pile that get this decision.
+// The books of one kind in the stock that get this decision.
 spec fn Prices.decided(
   self,
   decision: Decision,
