@@ -8,8 +8,7 @@ import ./fraction { Fraction }
 import ./notation { states_chance, states_hours }
 import ./outline
 import ./plan { Plan, asks_each_once, with_opinion }
-
-pub type Row = List<Text>
+import ./wording { TableRow, hours, stakes }
 
 pub fn report(desk: Desk) -> Text {
   // Every desk gets a chart. The recursion is one call deep for each reader, and `checked_gcd`
@@ -33,12 +32,7 @@ pub fn report(desk: Desk) -> Text {
   ].join("\n")
 }
 
-pub fn stakes(desk: Desk) -> Text {
-  "{desk.strong_share} of submissions are strong. "
-    + "Losing one costs {desk.lose_hours} h, and advancing a weak one {desk.advance_hours} h.\n"
-}
-
-fn routes(desk: Desk, plan: Plan) -> List<Row> {
+fn routes(desk: Desk, plan: Plan) -> List<TableRow> {
   proved require asks_each_once(plan, desk.no_opinions())
   claim result.size >= 2
   claim result[0] is [_, strong, weak] and strong == "Of strong books" and weak == "Of weak books"
@@ -51,7 +45,7 @@ fn routes(desk: Desk, plan: Plan) -> List<Row> {
     and states_chance(strong, expected.certainty(desk, :strong))
     and states_chance(weak, expected.certainty(desk, :weak))
 
-  var rows: List<Row> = [["Route", "Of strong books", "Of weak books"]]
+  var rows: List<TableRow> = [["Route", "Of strong books", "Of weak books"]]
   rows += steps(desk, plan, desk.no_opinions(), "", "")
   rows.push([
     "All endings",
@@ -62,7 +56,7 @@ fn routes(desk: Desk, plan: Plan) -> List<Row> {
 }
 
 // A row that begins with `lead`, and then the rows of its branches, which begin with `indent`.
-fn steps(desk: Desk, plan: Plan, opinions: [Opinion], lead: Str, indent: Str) -> List<Row> {
+fn steps(desk: Desk, plan: Plan, opinions: [Opinion], lead: Str, indent: Str) -> List<TableRow> {
   proved require opinions.size == desk.readers.size, asks_each_once(plan, opinions)
   claim outline.shows(result, desk, outline.lines(desk, plan, opinions, lead, indent))
 
@@ -76,7 +70,7 @@ fn steps(desk: Desk, plan: Plan, opinions: [Opinion], lead: Str, indent: Str) ->
     ]
     :ask(reader, if_liked, if_disliked) => {
       name = desk.readers[reader].name
-      var rows: List<Row> = [["{lead}{name} reads"]]
+      var rows: List<TableRow> = [["{lead}{name} reads"]]
 
       liked = with_opinion(opinions, reader, :liked)
       liked_lead = "{indent}├─ {name} likes it: "
@@ -89,7 +83,7 @@ fn steps(desk: Desk, plan: Plan, opinions: [Opinion], lead: Str, indent: Str) ->
   }
 }
 
-fn odds(forecast: Forecast) -> List<Row> {
+fn odds(forecast: Forecast) -> List<TableRow> {
   claim result is [lost, advanced]
     and gives_chance(lost, "Chance of losing a strong book", forecast.lost)
     and gives_chance(advanced, "Chance of advancing a weak one", forecast.advanced)
@@ -100,7 +94,7 @@ fn odds(forecast: Forecast) -> List<Row> {
   ]
 }
 
-fn costs(forecast: Forecast) -> List<Row> {
+fn costs(forecast: Forecast) -> List<TableRow> {
   claim result is [total, reading, losing, advancing]
     and gives_hours(total, "Expected hours per manuscript", forecast.total)
     and gives_hours(reading, "  reading", forecast.reading)
@@ -115,11 +109,11 @@ fn costs(forecast: Forecast) -> List<Row> {
   ]
 }
 
-spec fn gives_chance(row: Row, label: [u8], chance: Chance) -> Bool {
+spec fn gives_chance(row: TableRow, label: [u8], chance: Chance) -> Bool {
   row.size == 2 and row[0] == label and states_chance(row[1], chance.fraction.value())
 }
 
-spec fn gives_hours(row: Row, label: [u8], amount: Fraction) -> Bool {
+spec fn gives_hours(row: TableRow, label: [u8], amount: Fraction) -> Bool {
   row.size == 2 and row[0] == label and states_hours(row[1], amount.value())
 }
 
@@ -140,11 +134,4 @@ fn never_asked(forecast: Forecast) -> Text {
 fn ever_asks(plan: Plan, wanted: Size) -> Bool {
   :ask(reader, if_liked, if_disliked) = plan else return false
   reader == wanted or ever_asks(if_liked.value, wanted) or ever_asks(if_disliked.value, wanted)
-}
-
-// Two places are enough for an average, and a ~ marks one that's been rounded.
-pub fn hours(amount: Fraction) -> Text {
-  claim states_hours(result, amount.value())
-
-  if amount.fits_in(2) { amount.rounded(2) } else { "~{amount.rounded(2)}" }
 }

@@ -1,6 +1,5 @@
 // Writes where each manuscript in the reading log goes next, and what that asks of each reader.
 import unicode
-import ./chart { Row, hours, stakes }
 import ./desk { Desk, Reader }
 import ./exact { Ratio }
 import ./expected
@@ -10,6 +9,7 @@ import ./planner { Planner }
 import ./prices { Prices }
 import ./routing { Step, are_next_steps, next_steps, opinions_in, verdicts }
 import ./spread { only_ties_moved, spread_ties }
+import ./wording { TableRow, hours, stakes }
 import ./workload { Workload, workloads }
 
 pub fn report(desk: Desk, manuscripts: [Manuscript], is_spread: Bool) -> Text {
@@ -35,14 +35,14 @@ pub fn report(desk: Desk, manuscripts: [Manuscript], is_spread: Bool) -> Text {
   ].join("\n")
 }
 
-fn manuscript_rows(prices: Prices, manuscripts: [Manuscript], steps: [Step]) -> List<Row> {
+fn manuscript_rows(prices: Prices, manuscripts: [Manuscript], steps: [Step]) -> List<TableRow> {
   require steps.size == manuscripts.size
 
   // Under the headings, each manuscript has one row, in order.
   claim result.size == manuscripts.size + 1
   claim every i in 0..manuscripts.size { shows(result[i + 1], prices, manuscripts[i], steps[i]) }
 
-  var rows: List<Row> = [["Manuscript", "Next", "Chance it's strong"]]
+  var rows: List<TableRow> = [["Manuscript", "Next", "Chance it's strong"]]
   for at, manuscript in manuscripts {
     invariant rows.size == at + 1
 
@@ -52,7 +52,7 @@ fn manuscript_rows(prices: Prices, manuscripts: [Manuscript], steps: [Step]) -> 
   rows
 }
 
-fn manuscript_row(prices: Prices, manuscript: Manuscript, step: Step) -> Row {
+fn manuscript_row(prices: Prices, manuscript: Manuscript, step: Step) -> TableRow {
   claim shows(result, prices, manuscript, step)
 
   chance = prices.chance_strong(verdicts(manuscript.readings))
@@ -63,7 +63,7 @@ fn manuscript_row(prices: Prices, manuscript: Manuscript, step: Step) -> Row {
   ]
 }
 
-spec fn shows(row: Row, prices: Prices, manuscript: Manuscript, step: Step) -> Bool {
+spec fn shows(row: TableRow, prices: Prices, manuscript: Manuscript, step: Step) -> Bool {
   [title, next, chance] = row else return false
   opinions = opinions_in(manuscript.readings)
   title == manuscript.title
@@ -88,8 +88,8 @@ fn describe(step: Step, readers: [Reader]) -> Text {
   }
 }
 
-fn reader_rows(readers: [Reader], loads: [Workload]) -> List<Row> {
-  var rows: List<Row> = [["Reader", "New", "In hand", "Hours now", "Expected hours in all"]]
+fn reader_rows(readers: [Reader], loads: [Workload]) -> List<TableRow> {
+  var rows: List<TableRow> = [["Reader", "New", "In hand", "Hours now", "Expected hours in all"]]
   for at, reader in readers {
     load = loads[at]
     rows.push([
