@@ -7,7 +7,7 @@ import ./manuscript { Manuscript }
 import ./notation { states_chance }
 import ./planner { Planner }
 import ./prices { Prices }
-import ./routing { Step, are_next_steps, next_steps, opinions_in, verdicts }
+import ./routing { Step, are_next_steps, next_steps, opinions_in, to_opinions }
 import ./spread { only_ties_moved, spread_ties }
 import ./wording { TableRow, hours, stakes }
 import ./workload { Workload, workloads }
@@ -55,7 +55,7 @@ fn manuscript_rows(prices: Prices, manuscripts: [Manuscript], steps: [Step]) -> 
 fn manuscript_row(prices: Prices, manuscript: Manuscript, step: Step) -> TableRow {
   claim shows(result, prices, manuscript, step)
 
-  chance = prices.chance_strong(verdicts(manuscript.readings))
+  chance = prices.chance_strong(to_opinions(manuscript.readings))
   [
     manuscript.title,
     describe(step, prices.desk.readers),

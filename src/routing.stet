@@ -36,7 +36,7 @@ pub fn next_step(edit planner: Planner, readings: [Reading]) -> Step {
       and not planner.prices.desk.readers[reader].is_away
   }
 
-  opinions = verdicts(readings)
+  opinions = to_opinions(readings)
   if planner.prices.chance_strong(opinions) is none { return :check }
 
   holding = holders(planner.prices.desk.readers, readings)
@@ -48,13 +48,13 @@ pub fn next_step(edit planner: Planner, readings: [Reading]) -> Step {
   }
 }
 
-pub fn verdicts(readings: [Reading]) -> List<Opinion> {
+pub fn to_opinions(readings: [Reading]) -> List<Opinion> {
   claim result == opinions_in(readings)
 
-  readings.map(it => verdict(it))
+  readings.map(it => to_opinion(it))
 }
 
-table verdict(reading: Reading) -> Opinion {
+table to_opinion(reading: Reading) -> Opinion {
   :not_sent or :in_hand => :unread
   :liked                => :liked
   :disliked             => :disliked

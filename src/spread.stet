@@ -4,7 +4,7 @@ import ./exact { over }
 import ./manuscript { Manuscript }
 import ./planner { Planner, could_read_next }
 import ./prices { Prices }
-import ./routing { Step, opinions_in, verdicts }
+import ./routing { Step, opinions_in, to_opinions }
 import ./spelling { identity }
 
 // A manuscript, by its position in the pile, and the readers who tie for it.
@@ -24,7 +24,7 @@ pub fn spread_ties(edit planner: Planner, manuscripts: [Manuscript], edit steps:
       :check | :decide(_) => {}
       :wait(holders) => for reader in holders { counts[reader] += 1 }
       :send(reader) => {
-        readers = planner.tied_readers(verdicts(manuscripts[at].readings))
+        readers = planner.tied_readers(to_opinions(manuscripts[at].readings))
         if readers.size > 1 { ties.push(Tie { at, readers }) } else { counts[reader] += 1 }
       }
     }

@@ -3,7 +3,7 @@ import big { Integer }
 import ./fraction { Fraction }
 import ./manuscript { Manuscript, Reading }
 import ./planner { Planner }
-import ./routing { Step, next_step, verdicts }
+import ./routing { Step, next_step, to_opinions }
 import ./total { Total }
 
 // These all count manuscripts, and `expected` includes the other two.
@@ -33,7 +33,7 @@ pub fn workloads(
     }
 
     // A reader's chance of reading this manuscript is their share of the stock books like it.
-    books = planner.prices.count_in_stock(verdicts(readings))
+    books = planner.prices.count_in_stock(to_opinions(readings))
     for reader, count in stock_readings(edit planner, readings, edit counted) {
       loads[reader].expected.add(Fraction { numerator: count, denominator: copy books })
     }
@@ -58,7 +58,7 @@ fn stock_readings(
   }
 
   var counts = List.filled(readings.size, Integer.from_int(0)), later = copy readings
-  counts[reader] = planner.prices.count_in_stock(verdicts(readings))
+  counts[reader] = planner.prices.count_in_stock(to_opinions(readings))
   for verdict in [Reading.liked, Reading.disliked] {
     later[reader] = verdict
     for other, count in stock_readings(edit planner, later, edit counted) {
