@@ -5,8 +5,9 @@ import ./exact
 import ./expected { total_hours }
 import ./fraction { Fraction }
 import ./plan { Plan, can_follow }
-import ./planner { cheapest, count_asks }
+import ./planner { cheapest }
 import ./prices { Prices, cost_is_hours, reading_is_hours }
+import ./ranking { count_asks }
 
 pub type Forecast {
   pub readonly desk: Desk,

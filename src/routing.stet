@@ -6,10 +6,9 @@ import ./exact
 import ./expected { hours_from, is_ruled_out }
 import ./manuscript { Manuscript, Reading }
 import ./plan { Decision, Plan, can_follow }
-import ./planner {
-  Planner, cheapest, could_read_next, is_best_at_every_step, is_best_from_here, is_unbeaten,
-}
+import ./planner { Planner, cheapest }
 import ./prices { Prices, cost_is_hours }
+import ./ranking { could_read_next, is_best_at_every_step, is_best_from_here, is_unbeaten }
 
 // A reader is a position in the desk's list.
 pub type Step = check | wait(holders: List<Size>) | send(reader: Size) | decide(Decision)

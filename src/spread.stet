@@ -2,8 +2,9 @@
 import ./desk { Reader }
 import ./exact { over }
 import ./manuscript { Manuscript }
-import ./planner { Planner, could_read_next }
+import ./planner { Planner }
 import ./prices { Prices }
+import ./ranking { could_read_next }
 import ./routing { Step, opinions_in, to_opinions }
 import ./spelling { identity }
 
