@@ -72,12 +72,9 @@ pub fn Planner.tied_readers(edit self, opinions: [Opinion]) -> List<Size> {
   best = solve(@prices, opinions, edit @solved)
   quote = @prices.quote(opinions)
   var tied = List<Size>()
-  for reader, opinion in opinions {
-    if opinion != :unread or @prices.desk.readers[reader].is_away { continue }
-    liked = solve(@prices, with_opinion(opinions, reader, :liked), edit @solved)
-    disliked = solve(@prices, with_opinion(opinions, reader, :disliked), edit @solved)
-    rival = consult(reader, quote.readings[reader], liked, disliked)
-    proof ties_if_level(@prices, opinions, reader, best, liked, disliked, rival)
+  for reader, reading_cost in quote.readings {
+    rival = consult(@prices, opinions, reader, reading_cost, edit @solved) else continue
+    proof ties_if_level(@prices, opinions, reader, best, rival)
     if rival.cost.compare(best.cost) == 0 and rival.asks == best.asks { tied.push(reader) }
   }
 
@@ -87,7 +84,7 @@ pub fn Planner.tied_readers(edit self, opinions: [Opinion]) -> List<Size> {
 fn solve(prices: Prices, opinions: [Opinion], edit solved: Solved) -> Priced {
   require opinions.size == prices.desk.readers.size
   proved require all_are_best(prices, solved)
-  decreases count_unread(opinions)
+  decreases 2 * count_unread(opinions) + 1
   claim all_are_best(prices, solved)
   claim is_best(prices, opinions, result)
 
@@ -95,7 +92,7 @@ fn solve(prices: Prices, opinions: [Opinion], edit solved: Solved) -> Priced {
 
   quote = prices.quote(opinions)
   var best = better(stop(:advance, quote.advance), stop(:reject, quote.reject))
-  for reader, opinion in opinions {
+  for reader, reading_cost in quote.readings {
     invariant all_are_best(prices, solved), is_priced_right(prices, opinions, best)
     invariant every other: Plan {
       if can_follow(prices.desk, other, opinions) and rank(other) < reader {
@@ -105,12 +102,8 @@ fn solve(prices: Prices, opinions: [Opinion], edit solved: Solved) -> Priced {
 
     invariant rank(best.plan.value) < reader, goes_on_best(prices, opinions, best.plan.value)
 
-    if opinion != :unread or prices.desk.readers[reader].is_away { continue }
-    liked = solve(prices, with_opinion(opinions, reader, :liked), edit solved)
-    disliked = solve(prices, with_opinion(opinions, reader, :disliked), edit solved)
-    proof asks_are_few(liked.plan.value, opinions.with_item_at(reader, :liked), max_readers)
-    proof asks_are_few(disliked.plan.value, opinions.with_item_at(reader, :disliked), max_readers)
-    best = better(best, consult(reader, quote.readings[reader], liked, disliked))
+    rival = consult(prices, opinions, reader, reading_cost, edit solved) else continue
+    best = better(best, rival)
   }
 
   solved[opinions] = best
@@ -121,7 +114,27 @@ fn stop(decision: Decision, take cost: Integer) -> Priced {
   Priced { plan: Frozen.of(Plan.decide(decision)), cost, asks: 0 }
 }
 
-fn consult(reader: Size, reading_cost: Integer, liked: Priced, disliked: Priced) -> Priced {
+// The best plan that begins by asking this reader, or none if they've read the book or are away.
+fn consult(
+  prices: Prices,
+  opinions: [Opinion],
+  reader: Size,
+  reading_cost: Integer,
+  edit solved: Solved,
+) -> Priced? {
+  require opinions.size == prices.desk.readers.size, reader < opinions.size
+  proved require all_are_best(prices, solved)
+  proved require reading_cost.value() == prices.cost_of_time(reader, opinions)
+  decreases 2 * count_unread(opinions)
+  claim all_are_best(prices, solved)
+  claim (result is none) == (opinions[reader] != :unread or prices.desk.readers[reader].is_away)
+  claim if result is some(rival) { is_best_asking(prices, opinions, reader, rival) }
+
+  if opinions[reader] != :unread or prices.desk.readers[reader].is_away { return none }
+  liked = solve(prices, with_opinion(opinions, reader, :liked), edit solved)
+  disliked = solve(prices, with_opinion(opinions, reader, :disliked), edit solved)
+  proof asks_are_few(liked.plan.value, opinions.with_item_at(reader, :liked), max_readers)
+  proof asks_are_few(disliked.plan.value, opinions.with_item_at(reader, :disliked), max_readers)
   Priced {
     plan: Frozen.of(Plan.ask(reader, liked.plan, disliked.plan)),
     cost: reading_cost.add(liked.cost).add(disliked.cost),

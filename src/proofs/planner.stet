@@ -15,6 +15,14 @@ spec fn is_best(prices: Prices, opinions: [Opinion], priced: Priced) -> Bool {
     and is_best_at_every_step(prices, opinions, priced.plan.value)
 }
 
+// Whether it's the best of the plans that begin with this reader.
+spec fn is_best_asking(prices: Prices, opinions: [Opinion], reader: Int, priced: Priced) -> Bool {
+  priced.plan.value is :ask(first, _, _)
+    and first == reader
+    and is_priced_right(prices, opinions, priced)
+    and goes_on_best(prices, opinions, priced.plan.value)
+}
+
 spec fn is_priced_right(prices: Prices, opinions: [Opinion], priced: Priced) -> Bool {
   can_follow(prices.desk, priced.plan.value, opinions)
     and priced.cost.value() == prices.cost(priced.plan.value, opinions)
@@ -48,15 +56,10 @@ proof fn ties_if_level(
   opinions: [Opinion],
   reader: Size,
   best: Priced,
-  liked: Priced,
-  disliked: Priced,
   rival: Priced,
 ) {
   require reader < opinions.size, is_best(prices, opinions, best)
-  require is_best(prices, opinions.with_item_at(reader, :liked), liked)
-  require is_best(prices, opinions.with_item_at(reader, :disliked), disliked)
-  require rival.plan.value == Plan.ask(reader, liked.plan, disliked.plan)
-  require is_priced_right(prices, opinions, rival)
+  require is_best_asking(prices, opinions, reader, rival)
   claim could_read_next(prices, opinions, reader)
     == (rival.cost.value() == best.cost.value() and rival.asks == best.asks)
 
