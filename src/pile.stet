@@ -9,8 +9,9 @@ import ./planner { Planner }
 import ./prices { Prices }
 import ./routing { Step, are_next_steps, next_steps, opinions_in, to_opinions }
 import ./spread { only_ties_moved, spread_ties }
+import ./total { Total }
 import ./wording { TableRow, hours, stakes }
-import ./workload { Workload, workloads }
+import ./workload { Load, expected_readings, loads_now }
 
 pub fn report(desk: Desk, manuscripts: [Manuscript], is_spread: Bool) -> Text {
   claim before manuscript_rows(prices, given, steps) {
@@ -27,11 +28,18 @@ pub fn report(desk: Desk, manuscripts: [Manuscript], is_spread: Bool) -> Text {
   var planner = Planner.new(Prices.new(desk))
   var steps = next_steps(edit planner, manuscripts)
   if is_spread { spread_ties(edit planner, manuscripts, edit steps) }
-  loads = workloads(edit planner, manuscripts, steps)
+  loads = loads_now(desk.readers.size, steps)
+  totals = expected_readings(edit planner, manuscripts, steps)
   [
     stakes(desk),
     unicode.format_table(manuscript_rows(planner.prices, manuscripts, steps), []),
-    unicode.format_table(reader_rows(desk.readers, loads), [:left, :right, :right, :right, :right]),
+    unicode.format_table(reader_rows(desk.readers, loads, totals), [
+      :left,
+      :right,
+      :right,
+      :right,
+      :right,
+    ]),
   ].join("\n")
 }
 
@@ -88,7 +96,7 @@ fn describe(step: Step, readers: [Reader]) -> Text {
   }
 }
 
-fn reader_rows(readers: [Reader], loads: [Workload]) -> List<TableRow> {
+fn reader_rows(readers: [Reader], loads: [Load], totals: [Total]) -> List<TableRow> {
   var rows: List<TableRow> = [["Reader", "New", "In hand", "Hours now", "Expected hours in all"]]
   for at, reader in readers {
     load = loads[at]
@@ -96,8 +104,8 @@ fn reader_rows(readers: [Reader], loads: [Workload]) -> List<TableRow> {
       reader.name,
       "{load.new}",
       "{load.in_hand}",
-      hours(reader.hours_for(load.new + load.in_hand)),
-      hours(load.expected.sum().times(reader.hours)),
+      hours(reader.hours_for(load.count())),
+      hours(totals[at].sum().times(reader.hours)),
     ])
   }
 

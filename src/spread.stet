@@ -7,6 +7,7 @@ import ./prices { Prices }
 import ./ranking { could_read_next }
 import ./routing { Step, opinions_in, to_opinions }
 import ./spelling { identity }
+import ./workload { Load, add_step }
 
 // A manuscript, by its position in the pile, and the readers who tie for it.
 data Tie { at: Size, readers: List<Size> }
@@ -16,27 +17,28 @@ pub fn spread_ties(edit planner: Planner, manuscripts: [Manuscript], edit steps:
   claim planner.prices == old planner.prices
   claim only_ties_moved(old steps, steps, planner.prices, manuscripts)
 
-  // The counts are of each reader's manuscripts, new and in hand.
-  var counts = List<Size>.filled(planner.prices.desk.readers.size, 0), ties = List<Tie>()
+  // The loads begin with every step that nobody ties for.
+  var loads = List.filled(planner.prices.desk.readers.size, Load {}), ties = List<Tie>()
   for at, step in steps {
     invariant every tie in ties { is_tie(tie, steps, planner.prices, manuscripts) }
 
-    match step {
-      :check | :decide(_) => {}
-      :wait(holders) => for reader in holders { counts[reader] += 1 }
-      :send(reader) => {
-        readers = planner.tied_readers(to_opinions(manuscripts[at].readings))
-        if readers.size > 1 { ties.push(Tie { at, readers }) } else { counts[reader] += 1 }
+    if step is :send(_) {
+      readers = planner.tied_readers(to_opinions(manuscripts[at].readings))
+      if readers.size > 1 {
+        ties.push(Tie { at, readers })
+        continue
       }
     }
+
+    add_step(edit loads, step)
   }
 
   // Reordering the log mustn't change a step, and it can change which spelling of a title is kept.
   ties.sort_by(tie => identity(manuscripts[tie.at].title))
   for tie in ties {
-    reader = least_busy(tie.readers, planner.prices.desk.readers, counts)
-    steps[tie.at] = :send(reader)
-    counts[reader] += 1
+    counts = loads.map(load => load.count())
+    steps[tie.at] = :send(least_busy(tie.readers, planner.prices.desk.readers, counts))
+    add_step(edit loads, steps[tie.at])
   }
 }
 

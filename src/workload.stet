@@ -6,40 +6,55 @@ import ./planner { Planner }
 import ./routing { Step, next_step, to_opinions }
 import ./total { Total }
 
-// These all count manuscripts, and `expected` includes the other two.
-pub data Workload { new: Size = 0, in_hand: Size = 0, expected: Total = Total.new() }
+// The manuscripts that one reader has now.
+pub data Load { new: Size = 0, in_hand: Size = 0 }
+
+pub fn Load.count(self) -> Size { @new + @in_hand }
+
+// One for each reader, in the list's order.
+pub fn loads_now(reader_count: Size, steps: [Step]) -> List<Load> {
+  var loads = List.filled(reader_count, Load {})
+  for step in steps { add_step(edit loads, step) }
+
+  loads
+}
+
+pub fn add_step(edit loads: [Load], step: Step) {
+  match step {
+    :check | :decide(_) => {}
+    :wait(holders) => for reader in holders { loads[reader].in_hand += 1 }
+    :send(reader) => loads[reader].new += 1
+  }
+}
 
 // The answers of `stock_readings` so far. Eight readers allow 4^8 = 65,536.
 type Counted = Map<List<Reading>, List<Integer>>
 
-// One for each reader, in the list's order.
-pub fn workloads(
+// How many manuscripts each reader can expect to read, including those that they have now.
+pub fn expected_readings(
   edit planner: Planner,
   manuscripts: [Manuscript],
   steps: [Step],
-) -> List<Workload> {
+) -> List<Total> {
   require steps.size == manuscripts.size
 
-  var loads = List.filled(planner.prices.desk.readers.size, Workload {}), counted = Counted()
+  var totals = List.filled(planner.prices.desk.readers.size, Total.new()), counted = Counted()
   for at, manuscript in manuscripts {
     var readings = copy manuscript.readings
     match steps[at] {
       :check | :decide(_) => continue
-      :wait(holders) => for reader in holders { loads[reader].in_hand += 1 }
-      :send(reader) => {
-        loads[reader].new += 1
-        readings[reader] = :in_hand  // Its plan goes on from whoever was given it.
-      }
+      :wait(_) => {}
+      :send(reader) => readings[reader] = :in_hand  // Its plan goes on from whoever was given it.
     }
 
     // A reader's chance of reading this manuscript is their share of the stock books like it.
     books = planner.prices.count_in_stock(to_opinions(readings))
     for reader, count in stock_readings(edit planner, readings, edit counted) {
-      loads[reader].expected.add(Fraction { numerator: count, denominator: copy books })
+      totals[reader].add(Fraction { numerator: count, denominator: copy books })
     }
   }
 
-  loads
+  totals
 }
 
 // Of the books in the imagined stock (src/prices.stet) that have got this far, how many each reader
