@@ -25,8 +25,8 @@ pub fn Catalog.add(edit self, line: Int, byline: Byline) {
 
   // Its author is known from now on, and none is forgotten.
   claim if succeeds { @knows(byline) }
-  claim every other: Byline {
-    if (old self).knows(other) { @knows(other) }
+  claim every title: Text {
+    if (old self).byline_of(title) is some(first) { @byline_of(title) == first }
   }
 
   // A new manuscript goes last, and no reading changes.
