@@ -115,7 +115,8 @@ fn stop(decision: Decision, take cost: Integer) -> Priced {
 }
 
 // The best plan that begins by asking this reader, or none if they've read the book or are away.
-fn consult(
+// It's inline because `solve` calls it for every reader and every set of opinions.
+inline fn consult(
   prices: Prices,
   opinions: [Opinion],
   reader: Size,
