@@ -16,8 +16,8 @@
 10. Readers' names, titles and authors are all matched in one way, in the list, the log and `--away`.
     Case, width, invisible characters and how an accent, a quote mark, an apostrophe or a hyphen was
     typed never make a second one. Turkish i, İ, ı and I are one letter. Any run of spaces is one
-    break between words, and an invisible character is none. All else counts, so Rene isn't René,
-    Știu isn't Ştiu, and a prime (′) isn't an apostrophe.
+    break between words, and an invisible character is none. Spellings that only look alike are two,
+    so Rene isn't René, Știu isn't Ştiu, and a prime (′) isn't an apostrophe.
 11. A refusal for bad quoting gives the first line of the earliest bad row.
 
 ## Other rules

@@ -1,14 +1,22 @@
 # Who Reads It Next
 
-Prints the cheapest plan for passing a manuscript among up to eight imperfect readers: who reads
-next, when to stop, and the exact odds of losing a good book or advancing a weak one. Given the
-reading log, it says where each manuscript in the pile goes next.
+This command is for a literary agency that has to decide which manuscripts to take further. Every
+reading costs hours, and every reader is sometimes wrong. You describe up to eight readers, and say
+what a wrong decision costs. It prints the cheapest plan as a chart, which says who reads a
+manuscript next, and when to stop and either advance it or reject it. It also gives the exact odds
+of losing a strong book, which you'd want, or advancing a weak one, which you wouldn't.
 
-## Running it
-Build it with `stet build`, which writes `tmp/main`. List the readers in a CSV file, as
-`readers.csv` does, with the hours that a reading takes and how often each likes a strong and a
-weak submission:
+If you give it your log of who has read what, it says instead where each manuscript that's waiting
+goes next. Those manuscripts are called the pile.
 
+## Making a chart
+Run these commands in the project's folder, which has the two sample files. First build the program
+with `stet build`, which writes `tmp/main`.
+
+List your readers in a CSV file. Each row gives the hours that a reading takes, and how often that
+reader likes a strong and a weak submission:
+
+    $ cat readers.csv
     name,hours,likes strong,likes weak
     Ana,0.5,90%,30%
     Ben,2,80%,10%
@@ -37,15 +45,19 @@ to advance a weak one:
 
     With no reading, rejecting all costs 20.00 h and advancing all 18.00 h.
 
+So Ana reads everything, and Ben reads only what she likes. That plan costs 7.36 hours for each
+manuscript on average, counting its mistakes, where the better way of deciding unread costs 18.
+Expected hours are rounded to two places, and a `~` marks any that the rounding changed.
+
 Write a chance as `85%`, `0.85` or `17/20`, and hours as `2`, `1.5` or `1/3`. Use `-` in place of
 the file to read standard input. Without `--strong` it assumes 50%, which is probably too hopeful.
 
 The plan treats verdicts as independent for a given manuscript. If two readers share their blind
 spots, the real odds are worse than the chart's.
 
-It exits with 1 for a mistake in the list of readers or the log, 2 for a wrong option or a file that
-can't be read, and 3 if the output couldn't be written. A closed pipe, as after `| head`, ends it
-with 141.
+The program exits with 1 for a mistake in the list of readers or the log, 2 for a wrong option or a
+file that can't be read, and 3 if the output couldn't be written. A closed pipe, as after `| head`,
+ends it with 141.
 
 ## Routing the pile
 `--pile FILE` reads the reading log, and `--pile -` takes it from standard input, unless the list
@@ -72,9 +84,9 @@ and a row with neither only lists it. Readings needn't have followed the chart.
     Ana       1        0       0.50                   0.50
     Ben       1        1       4.00                   4.72
 
-`CHECK` marks a manuscript whose verdicts the desk's numbers rule out, and it adds to nobody's
-hours. "Hours now" are for what's new and what's in hand. The last column adds what each can expect
-to read after those, until the whole pile is decided.
+"Hours now" are for what's new and what's in hand. The last column adds what each reader can expect
+to read after those, until the whole pile is decided. `CHECK` marks a manuscript whose verdicts your
+numbers rule out, as when a reader who likes 100% of both kinds says no. It adds to nobody's hours.
 
 A manuscript may have only one row for each reader. **No cell of the log may run over several
 lines,** even in a column that's ignored, since two ditto marks (") would make one cell of all the
@@ -112,27 +124,25 @@ they read it, and that later ties go as in the chart, so that column may stay un
 back, but their verdicts stand. Without `--pile`, you get the chart for the list without them.
 
 ## What's proved
-The proofs start from the rows that were found in your files, and stop short of laying out the
-output. They don't cover which spellings count as the same reader, author or manuscript, so a book
-that's logged under two different titles could go to someone who has read it.
+`stet prove` checks these statements for every possible input. The proofs start from the rows that
+were found in your files, and stop short of laying out the output.
 
-**What's typed**
+### Reading what you typed
 - Hours and chances are read as exactly the numbers that were written. Every number in the forms
   above is accepted, and a chance over 100% is refused.
-- Once the rows and columns have been found, no reader is dropped, added or moved, and each has the
-  name and the numbers in their own row. Finding them is only tested.
-- Those rows are accepted if and only if there are at most eight, each has a valid name and numbers,
-  and no two names count as the same.
-- The plan uses the two costs and the strong share just as they were read. Reading them from the
-  command line is only tested.
+- Once the list's rows and columns have been found, no reader is dropped, added or moved, and each
+  has the name and the numbers in their own row.
+- That list is accepted if and only if no bad quoting was found, it has at most eight readers, each
+  has a valid name and numbers, and no two names count as the same.
+- The plan uses the two costs and the strong share just as they were read.
 - Just the readers whom `--away` names are away, and a name that isn't listed is refused.
 - Recording a row of the log changes only what that reader has done with that manuscript, and fails
-  if the two already have a row. A new title goes last, and none comes twice. That every row does get
-  recorded, so that no verdict or manuscript is lost, is only tested.
+  if the two already have a row. A new title goes last, and none comes twice.
 - Once each row's title and author have been found, a log that gives one title two authors is never
-  accepted, in any order. That a log whose authors agree is accepted is only tested.
+  accepted, in any order.
 
-**The plan,** for any desk, among the readers who aren't away
+### The plan
+These hold for any readers and costs, among the readers who aren't away.
 - Nobody reads the same manuscript twice or while they're away, and every route ends in a decision.
 - No plan that asks each reader at most once takes fewer expected hours, so it's never worse than
   deciding unread.
@@ -140,26 +150,28 @@ that's logged under two different titles could go to someone who has read it.
 - At every step, a tie goes to fewer readings, then to advancing or to the reader who's listed first.
 - The chances of all endings add to exactly one, for strong and for weak submissions.
 
-**The pile,** once the log has been read
+### The pile
+These hold once the log has been read.
 - Each manuscript has one row, with its title, its next step and the exact chance that it's strong.
-  Putting that step into words, such as `Ben reads` or `REJECT`, is only tested.
-- A manuscript gets `CHECK` if and only if the desk's numbers rule its verdicts out. Otherwise, if
-  readers who aren't away have it in hand, it waits for just those readers.
+- A manuscript gets `CHECK` if and only if your numbers rule its verdicts out. Otherwise, if readers
+  who aren't away have it in hand, it waits for just those readers.
 - Nobody is sent a manuscript that they've read or have in hand, or while they're away.
 - Each new reading or decision begins a plan that no other beats in expected hours from there. Without
   `--spread`, it's the chart's own step wherever the verdicts followed the chart, with the same
   readers away.
 - `--spread` may give a new reading to another reader, but only to one who ties. Every decision,
-  chance, `CHECK` and reading in hand stays as it was. That it evens out the hours is only tested.
+  chance, `CHECK` and reading in hand stays as it was.
+- For `--spread`, just the readers who tie are found, and their hours are compared exactly.
 
-**The chart's three tables,** before they're laid out
+### The chart
+These hold for its three tables, before they're laid out.
 - The routes show each step of that plan once. Beside each ending is the exact product of its
   verdicts' chances, in the column that's headed with that kind of book.
 - The odds of losing a strong book or advancing a weak one are the exact sums of those endings.
 - The expected hours are that plan's, and so is each of their three parts. They're rounded to two
   places, halves up, with a ~ if and only if that changed them.
 
-**A run**
+### A whole run
 - Apart from `--help`, a run that exits with 0 has written all of the output that it prepared, with
   a warning first if it assumed the strong share.
 - Working out the chart always finishes, given enough memory and stack, and only one check could
@@ -171,20 +183,29 @@ hours are (`ways` in `src/desk.stet`, and `src/expected.stet`), and what the rou
 (`src/outline.stet`).
 
 ## What's only tested
-- Reading the file and the command line, finding the rows and columns, noticing stray quotes, tidying
-  spaces, and matching names, titles and authors. So is that none of this crashes.
-- Laying out the chart's and the pile's tables, with none left out, and the sentences around them.
-  So is the choice between a percentage and a fraction in lowest terms.
-- Reading a log row's title, author, reader and verdict, refusing a ditto mark as a title, and giving
-  the right line number when a list or a log is refused.
-- Every figure in the table of readers, and that reordering the log changes no step, chance or
-  hours. So is that routing the pile finishes, and doesn't crash.
-- Which of the tied readers `--spread` gives a manuscript to. Finding just those who tie and
-  comparing their hours exactly are proved, but counting what each has and dealing in order aren't.
-- That the chart with readers away is, to the letter, that of the list without them.
+`stet test --scripts` tries the rest on examples and on generated inputs.
 
-`src/model.tests` types in desks of up to eight readers, with parts of an hour, rates from counts and
-many ties. It follows the printed chart, and checks every line against arithmetic of its own. Up to
-three readers, it also compares the cost with that of every possible plan.
-It checks the pile's tables in the same way, on shuffled logs with readers away, with and without
-`--spread`, and `test/largest.sh` runs ten thousand manuscripts through the built program.
+- Which spellings count as the same reader, author or manuscript is only tested. A book that's logged
+  under two different titles could go to someone who has read it.
+- Reading the files and the command line, finding the rows and columns, noticing stray quotes and
+  tidying spaces are only tested. So is that none of this, or matching spellings, crashes.
+- Reading a log row's title, author, reader and verdict is only tested, and so is refusing a ditto
+  mark as a title. Only tests show that every row gets recorded, so that no verdict or manuscript is
+  lost, and that a log whose authors agree is accepted.
+- Which mistake a refusal reports, and on which line, is only tested.
+- Laying out the tables with none left out is only tested. So are the sentences around them, the
+  words for a manuscript's step, such as `Ben reads` or `REJECT`, and the choice between a
+  percentage and a fraction in lowest terms.
+- Every figure in the table of readers is only tested. Only tests show that reordering the log
+  changes no step, chance or hours, and that routing the pile finishes without crashing.
+- That `--spread` evens out the hours is only tested. That covers counting what each reader has,
+  dealing in order, and so which of the tied readers gets a manuscript.
+- Only tests show that the chart with readers away is, to the letter, that of the list without them.
+
+The tests in `src/model/` type in up to eight readers, with parts of an hour, rates from counts and
+many ties. They follow the printed chart, and check every line against arithmetic of their own. Up to
+three readers, they also compare the cost with that of every possible plan. They check the pile's
+tables in the same way, on shuffled logs with readers away, with and without `--spread`. The script
+`test/largest.sh` runs ten thousand manuscripts through the built program.
+
+`NOTES.md` has the rules that must always hold, and the finer ones that this page leaves out.

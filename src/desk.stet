@@ -1,4 +1,5 @@
-// What the desk enters, and how likely each set of opinions is.
+// The readers and costs that the agency's submissions desk enters, which together are a Desk, and
+// how likely each set of opinions is.
 import big { Integer }
 import ./chance { Chance }
 import ./exact { over }
