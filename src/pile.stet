@@ -29,17 +29,11 @@ pub fn report(desk: Desk, manuscripts: [Manuscript], is_spread: Bool) -> Text {
   var steps = next_steps(edit planner, manuscripts)
   if is_spread { spread_ties(edit planner, manuscripts, edit steps) }
   loads = loads_now(desk.readers.size, steps)
-  totals = expected_readings(edit planner, manuscripts, steps)
+  readers = reader_rows(desk.readers, loads, expected_readings(edit planner, manuscripts, steps))
   [
     stakes(desk),
     unicode.format_table(manuscript_rows(planner.prices, manuscripts, steps), []),
-    unicode.format_table(reader_rows(desk.readers, loads, totals), [
-      :left,
-      :right,
-      :right,
-      :right,
-      :right,
-    ]),
+    unicode.format_table(readers, [:left, :right, :right, :right, :right]),
   ].join("\n")
 }
 

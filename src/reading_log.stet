@@ -47,10 +47,11 @@ pub fn read_manuscripts(contents: [u8], readers: [Reader]) -> List<Manuscript> {
     if not row.is_blank() {
       header.check_width(row)
       title = read_title(row.line, header.cell(row, "manuscript"))
-      catalog.add(row.line, Byline { title, author: Name(header.cell(row, "author")) })
+      author = Name(header.cell(row, "author"))
+      catalog.add(row.line, Byline { title, author })  // This refuses a second author.
       entry = read_entry(row.line, header.cell(row, "reader"), header.cell(row, "verdict"), people)
       if entry is some(Entry { reader, reading }) {
-        catalog.record(row.line, title, reader, reading)
+        catalog.record(row.line, title, reader, reading)  // This refuses a reader's second row.
       }
     }
 
